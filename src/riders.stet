@@ -1,0 +1,62 @@
+// The six cyclists, and how one of them stands on the page.
+import ./ink { Ink }
+import ./plate { Cell, Plate }
+import ./wind { Obstacle, Point }
+
+// Each title has three letters, which fill a jersey, and its own initial.
+pub table Rider | title: Str | color: Str | jersey: Ink | lettering: Ink {
+  ada           | "Ada"      | "yellow"   | :yellow     | :black
+  bas           | "Bas"      | "green"    | :green      | :paper
+  cor           | "Cor"      | "purple"   | :purple     | :paper
+  dot           | "Dot"      | "blue"     | :sky        | :black
+  eli           | "Eli"      | "black"    | :black      | :paper
+  fay           | "Fay"      | "pink"     | :pink       | :black
+}
+
+// JJJ stands for the jersey. The legs take turns with `other_legs`.
+pub table Pose | back: Str | legs: Str | other_legs: Str {
+  easy         | " JJJ● "  | ` _\<, `  | ` _/>, `
+  straining    | "°'JJJ●"  | ` _/<\,`  | ` _\>\,`
+  stooping     | ` JJJ\ `  | ` _\/● `  | ` _\|● `
+  flailing     | `\●JJJ/`  | ` _\<, `  | ` _/<, `
+}
+
+const wheels = "(_)(_)"
+const wedge_length = 20
+
+// A rider at a place on the page. `x` and `y` are the cell at the middle of the bicycle.
+pub data Figure { rider: Rider, x: Int, y: Int, pose: Pose = :easy }
+
+pub fn Figure.obstacle(self) -> Obstacle {
+  Obstacle { left: @x - 3, top: @y - 1, width: 6, height: 3, reach: wedge_length }
+}
+
+// The point at which a rider feels the wind. It's at their front edge, so it's never in their own
+// wedge.
+pub fn Figure.handlebars(self) -> Point {
+  Point { x: @x + 2, y: @y * wind.ticks_per_row + wind.ticks_per_row / 2 }
+}
+
+pub fn Figure.draw(self, edit block: Plate, frame: Int) {
+  left = @x - 3
+  block.write(left, @y - 1, @pose.back, :black)
+  block.write(left, @y, if frame % 2 == 0 { @pose.legs } else { @pose.other_legs }, :black)
+  block.write(left, @y + 1, wheels, :black)
+
+  jersey = @pose.back.cut('J').0.char_count()
+  block.write(left + jersey, @y - 1, @rider.title, @rider.lettering, @rider.jersey)
+}
+
+test "every pose wears its rider's name, and fills no more than its obstacle" {
+  figure = Figure { rider: each(Rider.all), x: 3, y: 1, pose: each(Pose.all) }
+  var block = Plate(4)
+  figure.draw(edit block, each(0, 1))
+  lines = block.print(:plain).lines()
+  expect lines[0].contains(figure.rider.title) and lines[2] == wheels and lines[3] == ""
+  expect lines.all(line => line.char_count() <= figure.obstacle().width)
+}
+
+test "nobody shelters themselves" (tilt: wind.Tilt) {
+  figure = Figure { rider: :ada, x: 40, y: 10 }
+  expect not figure.obstacle().shelters(figure.handlebars(), tilt)
+}
