@@ -20,13 +20,14 @@ pub fn has_color(support: ColorSupport) -> Bool { support is not :plain | :no_co
 
 pub const reset = "\u{1b}[0m"
 
-// Returns the code that switches to `ink` on `ground`, which is empty if there's no color.
+// Returns the code that switches to `ink` on `ground`, which is empty if there's no color. The
+// type is bold, except with 16 colors, where many terminals would make bold black gray.
 pub fn select(ink: Ink, ground: Ink, support: ColorSupport) -> Text {
   match support {
     :plain | :no_color => ""
     :ansi16 => "\u{1b}[{basic_code(ink)};{basic_code(ground) + 10}m"
-    :ansi256 => "\u{1b}[38;5;{ink.indexed};48;5;{ground.indexed}m"
-    :true_color => "\u{1b}[38;2;{channels(ink)};48;2;{channels(ground)}m"
+    :ansi256 => "\u{1b}[1;38;5;{ink.indexed};48;5;{ground.indexed}m"
+    :true_color => "\u{1b}[1;38;2;{channels(ink)};48;2;{channels(ground)}m"
   }
 }
 
@@ -40,8 +41,8 @@ fn channels(ink: Ink) -> Text {
 }
 
 expect select(:indigo, :paper, :ansi16) == "\u{1b}[34;107m"
-expect select(:indigo, :paper, :ansi256) == "\u{1b}[38;5;25;48;5;230m"
-expect select(:indigo, :paper, :true_color) == "\u{1b}[38;2;48;66;136;48;2;244;235;212m"
+expect select(:indigo, :paper, :ansi256) == "\u{1b}[1;38;5;25;48;5;230m"
+expect select(:indigo, :paper, :true_color) == "\u{1b}[1;38;2;48;66;136;48;2;244;235;212m"
 expect select(:indigo, :paper, :no_color) == ""
 
 test "no two inks look alike on any color terminal" {

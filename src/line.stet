@@ -1,10 +1,7 @@
 // Where each rider sits in the slanting line.
 import ./riders { Figure, Rider }
+import ./road { middle_x, middle_y }
 import ./wind { Tilt }
-
-// The line pivots on this cell, which is in the middle of the road.
-pub const middle_x = 35
-pub const middle_y = 10
 
 const columns_apart = 8
 pub const front_x = middle_x + 5 * columns_apart / 2

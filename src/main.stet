@@ -5,6 +5,7 @@ import io
 import terminal
 import ./line
 import ./riders { Rider }
+import ./road
 import ./scene { Scene }
 
 // Six cyclists take turns in the wind. Watch for a minute, and name the one who doesn't.
@@ -27,7 +28,8 @@ fn color_support(choice: ColorChoice) -> ColorSupport {
 
 fn main() -> u8 {
   options = cli.read<Options>("skipped") catch e { return cli.report(e) }
-  still = Scene { frame: 0, tilt: 4, figures: line.formed(Rider.all, 4) }
+  barn = road.Roadside { landmark: :barn, distance: 24, verge: :upper }
+  still = Scene(road.Road { first_tilt: 4, roadside: [barn] }, 0, line.formed(Rider.all, 4))
   io.write_stdout(still.draw().print(color_support(options.color))) catch e {
     return io.report(1, "skipped: {e}")
   }

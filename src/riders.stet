@@ -22,7 +22,7 @@ pub table Pose | back: Str | legs: Str | other_legs: Str {
 }
 
 const wheels = "(_)(_)"
-const wedge_length = 20
+const wedge_length = 24
 
 // A rider at a place on the page. `x` and `y` are the cell at the middle of the bicycle.
 pub data Figure { rider: Rider, x: Int, y: Int, pose: Pose = :easy }

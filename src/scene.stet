@@ -1,15 +1,31 @@
 // One moment of the ride. The picture and the count of who took the wind both come from here, so
 // they can't disagree. A scene doesn't know who the cheat is.
 import ./grain
-import ./plate { Plate }
+import ./plate { Cell, Plate }
 import ./riders { Figure }
-import ./wind { Obstacle, Tilt }
+import ./road { Road }
+import ./scenery { Prop }
+import ./wind { Obstacle, Tilt, ticks_per_row }
 
 pub const height = 21
 
-pub data Scene { frame: Int, tilt: Tilt, figures: List<Figure> }
+// `drops` says how the road curves: it has `Road.drop` for each column.
+pub data Scene {
+  frame: Int,
+  tilt: Tilt,
+  drops: List<Int>,
+  props: List<Prop>,
+  figures: List<Figure>,
+}
 
-fn Scene.obstacles(self) -> List<Obstacle> { @figures.map(figure => figure.obstacle()) }
+pub fn Scene.new(route: Road, frame: Int, take figures: List<Figure>) -> Scene {
+  drops = List.filled_by(plate.width, x => route.drop(frame, x))
+  Scene { frame, tilt: route.tilt(frame), drops, props: route.props(frame), figures }
+}
+
+fn Scene.obstacles(self) -> List<Obstacle> {
+  @figures.map(figure => figure.obstacle()) + @props.map(prop => prop.obstacle())
+}
 
 pub fn Scene.is_exposed(self, figure: Figure) -> Bool {
   not wind.is_sheltered(figure.handlebars(), @obstacles(), @tilt)
@@ -17,9 +33,40 @@ pub fn Scene.is_exposed(self, figure: Figure) -> Bool {
 
 pub fn Scene.draw(self) -> Plate {
   var block = Plate(height)
+  @draw_fields(edit block)
   grain.cut(edit block, @tilt, @frame, @obstacles())
+  @draw_edges(edit block)
+  for prop in @props { prop.draw(edit block) }
   for figure in @figures { @as_seen(figure).draw(edit block, @frame) }
   block
+}
+
+// Returns the heights, in ticks, of the road's upper and lower edges at a column.
+pub fn Scene.edges(self, x: Int) -> (Int, Int) {
+  middle = road.middle_y * ticks_per_row + ticks_per_row / 2 + @drops[x]
+  (middle - road.half_width * ticks_per_row, middle + road.half_width * ticks_per_row)
+}
+
+fn Scene.draw_fields(self, edit block: Plate) {
+  for x in 0..plate.width {
+    (upper, lower) = @edges(x)
+    for y in 0..height {
+      if not (upper.floor_div(ticks_per_row) < y < lower.floor_div(ticks_per_row)) {
+        block.put(x, y, Cell(' ', :black, :field))
+      }
+    }
+  }
+}
+
+// In color, the fields show where the road is. Without it, the road needs lines along its edges.
+fn Scene.draw_edges(self, edit block: Plate) {
+  for x in 0..plate.width {
+    (upper, lower) = @edges(x)
+    for edge in [upper, lower] {
+      y = edge.floor_div(ticks_per_row)
+      if 0 <= y < height { block.put(x, y, Cell { ..block.rows[y][x], plain: '═' }) }
+    }
+  }
 }
 
 // A rider who is in the wind shows it, unless they're busy with something else.

@@ -2,7 +2,7 @@ const ada = Figure { rider: :ada, x: 50, y: 8 }
 const bas = Figure { rider: :bas, x: 42, y: 10 }
 
 test "a rider is sheltered only while the other is upwind" {
-  from_above = Scene { frame: 0, tilt: 4, figures: [ada, bas] }
+  from_above = Scene(Road { first_tilt: 4 }, 0, [ada, bas])
   expect from_above.is_exposed(ada) and not from_above.is_exposed(bas)
 
   from_below = Scene { ..from_above, tilt: -4 }
@@ -10,6 +10,14 @@ test "a rider is sheltered only while the other is upwind" {
 }
 
 test "the rider in the wind is drawn sweating, and the sheltered one isn't" {
-  picture = Scene { frame: 0, tilt: 4, figures: [ada, bas] }.draw().print(:plain)
+  picture = Scene(Road { first_tilt: 4 }, 0, [ada, bas]).draw().print(:plain)
   expect picture.contains("°'Ada●") and picture.contains(" Bas● ")
+}
+
+test "a barn shelters the front only from the windward verge" {
+  verge = each(road.Verge.all)
+  barn = road.Roadside { landmark: :barn, distance: 24, verge }
+  leader = Figure { rider: :ada, x: 55, y: 5 }
+  expect Scene(Road { first_tilt: 4, roadside: [barn] }, 0, [leader]).is_exposed(leader)
+    == (verge == :lower)
 }

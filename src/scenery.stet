@@ -1,0 +1,102 @@
+// What stands beside the road.
+import ./ink { Ink }
+import ./plate { Plate }
+import ./wind { Obstacle }
+
+// `reach` is the length of the wedge. Only a barn's is long enough to fall on the line of riders.
+pub table Landmark | art: Str     | ink: Ink | reach: Int {
+  barn             | barn_art     | :umber   | 64
+  windmill         | windmill_art | :umber   | 14
+  chapel           | chapel_art   | :black   | 14
+  poplars          | poplars_art  | :green   | 14
+  haystack         | haystack_art | :umber   | 14
+  cow              | cow_art      | :black   | 12
+  sheep            | sheep_art    | :black   | 10
+  washing          | washing_art  | :purple  | 12
+}
+
+const barn_art = """
+    ▄████████████████▄
+  ▄████████████████████▄
+   █┃┃┃┃┃█▚▞██▚▞█┃┃┃┃┃█
+   █┃┃┃┃┃█▞▚██▞▚█┃┃┃┃┃█
+  """
+
+const windmill_art = """
+  ▀▄   ▄▀
+    ▀▄▀
+  ▄▀███▀▄
+   ▟█∩█▙
+  """
+
+const chapel_art = """
+   ┼
+  ▟█▙
+  █○█▄▄▄▄▄▄
+  █∩█∩█∩█∩█
+  """
+
+const poplars_art = """
+  ▀█▄   ▀█▄
+   ▀██▄  ▀██▄
+    ▀██   ▀██
+      ▐     ▐
+  """
+
+const haystack_art = """
+    ▄▓▓▄
+   ▓▓▓▓▓▓
+  ▓▓▓▓▓▓▓▓
+  """
+
+const cow_art = """
+  (__)
+  (oo)██▀▄█╮
+   ‾‾ ▌▌ ▐▐
+  """
+
+const sheep_art = """
+  ●@@@@ ●@@@
+   ╹ ╹   ╹╹
+  """
+
+const washing_art = """
+  ┳━━━━━━━━━┳
+  ┃▟▛ ▟▛ ▞▞ ┃
+  ┃         ┃
+  """
+
+pub fn Landmark.width(self) -> Int {
+  @art.lines().map(row => row.char_count()).max() else panic("a landmark has art")
+}
+
+pub fn Landmark.height(self) -> Int { @art.lines().size }
+
+// A landmark at a place on the page.
+pub data Prop { landmark: Landmark, left: Int, top: Int }
+
+pub fn Prop.obstacle(self) -> Obstacle {
+  Obstacle {
+    left: @left,
+    top: @top,
+    width: @landmark.width(),
+    height: @landmark.height(),
+    reach: @landmark.reach,
+  }
+}
+
+// The wind shows through on either side of each row of the art, but not inside it.
+pub fn Prop.draw(self, edit block: Plate) {
+  for y, row in @landmark.art.lines() {
+    inked = row.trim_start()
+    block.write(@left + row.size - inked.size, @top + y, inked, @landmark.ink, :field)
+  }
+}
+
+test "every landmark fits on a verge, and fills its obstacle from side to side" {
+  landmark = each(Landmark.all)
+  var block = Plate(4)
+  Prop { landmark, left: 0, top: 0 }.draw(edit block)
+  expect block.print(:plain).trim_end() == landmark.art
+  expect landmark.art.lines().any(row => not row.starts_with(" "))
+}
