@@ -1,0 +1,113 @@
+// Deals out who leads when, and what gets in the way.
+//
+// Each rider's turn comes three times. The cheat gets out of all three, twice by a mishap and once
+// behind a barn. By pure luck, four honest riders each get out of one in just the same ways, so no
+// single incident proves anything.
+import random { Rng }
+import ./excuses { Excuse }
+import ./riders { Rider }
+
+const rider_count = 6
+const laps = 3
+const harmless_mishaps = 3
+
+// What the road does during a spell.
+pub type Stretch = open | barn | bend
+
+pub data Mishap { rider: Rider, excuse: Excuse }
+
+// One rider's time at the front. `order` is the line, from the front. The mishap comes at the end
+// of the spell, and carries on into the next.
+pub data Spell { order: List<Rider>, stretch: Stretch = :open, mishap: Mishap? = none }
+
+pub fn Spell.leader(self) -> Rider { @order[0] }
+
+// A mishap costs a rider their turn only if it comes when they're next.
+pub fn Spell.skips_next(self) -> Bool { @mishap is some(mishap) and mishap.rider == @order[1] }
+
+// What becomes of one turn.
+type Fate = ridden | behind_barn | skipped
+
+pub fn deal(edit rng: Rng, cheat: Rider) -> List<Spell> {
+  // The order is dealt only once, so that the cheat is as likely to start in any place.
+  order = shuffled(edit rng, Rider.all)
+  loop {
+    if try_deal(edit rng, order, cheat) is some(spells) { return spells }
+  }
+}
+
+fn try_deal(edit rng: Rng, order: [Rider], cheat: Rider) -> List<Spell>? {
+  var unused = shuffled(edit rng, Excuse.all)
+  var spells = try spells_for(deal_fates(edit rng, order, cheat), order, edit unused)
+  add_harmless_mishaps(edit rng, edit spells, unused, cheat)
+  for (first, last) in [(2, 4), (8, 10)] {
+    edit spell = spells[rng.between(first, last)]
+    if spell.stretch != :open { return none }
+    spell.stretch = :bend
+  }
+
+  if has_room_for_barns(spells) and has_red_herring(spells, cheat) { spells } else { none }
+}
+
+// Returns the fate of each turn, lap after lap.
+fn deal_fates(edit rng: Rng, order: [Rider], cheat: Rider) -> List<Fate> {
+  dodges = shuffled(edit rng, [Fate.behind_barn, :skipped, :skipped])
+  var luck = shuffled(edit rng, [Fate.behind_barn, :skipped, :skipped, :skipped, :ridden])
+  var fates = List.filled(laps * rider_count, Fate.ridden)
+  for place, rider in order {
+    if rider == cheat {
+      for lap, dodge in dodges { fates[lap * rider_count + place] = dodge }
+    } else {
+      fates[rng.below(laps) * rider_count + place] = luck.pop() else panic("five are honest")
+    }
+  }
+
+  fates
+}
+
+// Returns none unless every skipped turn has a spell on each side of it, to be seen between.
+fn spells_for(fates: [Fate], order: [Rider], edit unused: List<Excuse>) -> List<Spell>? {
+  var spells = List<Spell>()
+  for turn, fate in fates {
+    line = rotated(order, turn % rider_count)
+    match fate {
+      :ridden => spells.push(Spell { order: line })
+      :behind_barn => spells.push(Spell { order: line, stretch: :barn })
+      :skipped => {
+        if turn == 0 or turn == fates.size - 1 or fates[turn - 1] == :skipped { return none }
+        excuse = unused.pop() else panic("there's an excuse for each mishap")
+        spells[spells.size - 1].mishap = Mishap { rider: line[0], excuse }
+      }
+    }
+  }
+
+  spells
+}
+
+// These befall honest riders in the back half of the line, who keep their places.
+fn add_harmless_mishaps(edit rng: Rng, edit spells: List<Spell>, unused: [Excuse], cheat: Rider) {
+  quiet = List.filled_by(spells.size - 1, i => i).filter(i => spells[i].mishap is none)
+  for i, at in rng.sample(quiet, harmless_mishaps) {
+    honest = spells[at].order[rider_count / 2..].filter(rider => rider != cheat)
+    spells[at].mishap = Mishap { rider: honest[rng.below(honest.size)], excuse: unused[i] }
+  }
+}
+
+// A barn stands ahead of the leader, so the next stretch has to be straight and empty.
+fn has_room_for_barns(spells: [Spell]) -> Bool {
+  every i in 1..spells.size { spells[i - 1].stretch != :barn or spells[i].stretch == :open }
+}
+
+// Some honest rider has as many mishaps as the cheat, so counting them isn't enough.
+fn has_red_herring(spells: [Spell], cheat: Rider) -> Bool {
+  Rider.all.any(rider => rider != cheat and mishaps(spells, rider) >= mishaps(spells, cheat))
+}
+
+fn mishaps(spells: [Spell], rider: Rider) -> Int {
+  spells.count(spell => spell.mishap is some(mishap) and mishap.rider == rider)
+}
+
+// Returns the line after `count` riders have gone from the front to the back.
+pub fn rotated(order: [Rider], count: Int) -> List<Rider> { order[count..] + order[..count] }
+
+fn shuffled<T: Copy>(edit rng: Rng, items: [T]) -> List<T> { rng.sample(items, items.size) }

@@ -1,0 +1,49 @@
+fn dealt(seed: u32, cheat: Rider) -> List<Spell> {
+  var rng = random.new(seed)
+  deal(edit rng, cheat)
+}
+
+test "the front passes to the next in line, or past one who has a mishap" (
+  seed: u32,
+  cheat: Rider,
+) {
+  spells = dealt(seed, cheat)
+  expect Set.of(spells[0].order) == Set.of(Rider.all) and spells[0].order.size == 6
+  for i in 1..spells.size {
+    [a, b, c, d, e, f] = spells[i - 1].order else panic("there are six riders")
+    is_skipped = spells[i - 1].mishap?.rider == b
+    expect spells[i].order == if is_skipped { [c, d, e, f, a, b] } else { [b, c, d, e, f, a] }
+  }
+}
+
+test "the cheat leads only behind a barn, and the rest at least twice in the open" (
+  seed: u32,
+  cheat: Rider,
+) {
+  spells = dealt(seed, cheat)
+  for rider in Rider.all {
+    led = spells.filter(spell => spell.leader() == rider)
+    if rider == cheat {
+      expect led.map(spell => spell.stretch) == [Stretch.barn]
+    } else {
+      expect led.count(spell => spell.stretch != :barn) >= 2
+    }
+  }
+}
+
+test "honest riders get a barn and skip turns too, and no excuse is used twice" (
+  seed: u32,
+  cheat: Rider,
+) {
+  spells = dealt(seed, cheat)
+  expect spells.count(spell => spell.stretch == :barn and spell.leader() != cheat) == 1
+  expect spells.count(spell => spell.skips_next() and spell.order[1] != cheat) == 3
+  expect Set.of(spells.filter_map(spell => spell.mishap?.excuse)) == Set.of(Excuse.all)
+  expect spells.count(spell => spell.mishap is not none) == Excuse.all.size
+  expect spells.count(spell => spell.stretch == :bend) == 2
+}
+
+test "the cheat's place at the start gives nothing away" {
+  places = List.filled_by(600, seed => dealt(u32(seed), :ada)[0].order.find(:ada))
+  for place in 0..6 { expect 70 <= places.count(found => found == place) <= 130 }
+}
