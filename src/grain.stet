@@ -69,8 +69,10 @@ fn is_in_stroke(point: Point, tilt: Tilt, frame: Int) -> Bool {
   (wavered - stroke * rows_between_strokes).abs() < thickness / 2.0
 }
 
+// Even the thinnest stroke leaves some ink, or a gap in it could be taken for shelter.
 fn nearest_gouge(inked: u8) -> Gouge {
-  gouges.min_by(gouge => (gouge.inked ^ inked).count_ones()) else panic("there are gouges")
+  if inked == 0 { return gouges[0] }
+  gouges[1..].min_by(gouge => (gouge.inked ^ inked).count_ones()) else panic("there are gouges")
 }
 
 fn Gouge.cell(self, ground: Ink) -> Cell {

@@ -24,14 +24,19 @@ test "shelter is bare paper, and the wind elsewhere is left as it was" (tilt: Ti
   }
 }
 
-test "open wind has no bare patch that could be taken for shelter" (tilt: Tilt, frame: u8) {
-  open = gale(tilt, frame, [])
+fn expect_no_bare_patch(open: Plate) {
   for row in 0..18 {
     for x in 0..plate.width - 2 {
       expect List.filled_by(9, i => is_inked(open, x + i % 3, row + i / 3)).has(true)
     }
   }
 }
+
+test "open wind has no bare patch that could be taken for shelter" (tilt: Tilt, frame: u8) {
+  expect_no_bare_patch(gale(tilt, frame, []))
+}
+
+test "thin level strokes side by side don't vanish" { expect_no_bare_patch(gale(0, 111, [])) }
 
 test "the strokes run with the wind and not across it" {
   tilt = each(4, -4)
