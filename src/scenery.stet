@@ -9,17 +9,17 @@ pub table Landmark | art: Str     | ink: Ink | reach: Int {
   windmill         | windmill_art | :umber   | 14
   chapel           | chapel_art   | :black   | 14
   poplars          | poplars_art  | :green   | 14
-  haystack         | haystack_art | :umber   | 14
+  haystack         | haystack_art | :umber   | 12
   cow              | cow_art      | :black   | 12
   sheep            | sheep_art    | :black   | 10
   washing          | washing_art  | :purple  | 12
 }
 
 const barn_art = """
-    ▄████████████████▄
-  ▄████████████████████▄
-   █┃┃┃┃┃█▚▞██▚▞█┃┃┃┃┃█
-   █┃┃┃┃┃█▞▚██▞▚█┃┃┃┃┃█
+    ▄██████████████▄
+  ▄██████████████████▄
+   █┃┃┃┃█▚▞██▚▞█┃┃┃┃█
+   █┃┃┃┃█▞▚██▞▚█┃┃┃┃█
   """
 
 const windmill_art = """

@@ -1,0 +1,95 @@
+// Acts out a rota on a road, frame by frame. Nothing here knows who the cheat is.
+import random { Rng }
+import ./line { changeover_frames }
+import ./riders { Figure }
+import ./road { Road, Roadside, Verge, columns_per_frame }
+import ./rota { Spell }
+import ./scene { Scene }
+import ./scenery { Landmark }
+import ./wind
+
+const spell_frames = 8
+
+// A barn that's this far ahead when a spell begins shelters the front until just when it ends.
+const barn_lead = 36
+
+// `spell` is the position in the rota of the spell that's being ridden.
+pub data Frame { scene: Scene, spell: Int }
+
+// A scene's figures are in the order of the line.
+pub fn Frame.leader(self) -> Figure { @scene.figures[0] }
+
+fn length(spell: Spell) -> Int {
+  spell_frames + if spell.stretch == :bend { road.bend_frames } else { 0 }
+}
+
+pub fn shoot(edit rng: Rng, spells: [Spell]) -> List<Frame> {
+  route = lay_road(edit rng, spells)
+  var frames = List<Frame>()
+  for at, spell in spells {
+    for step in 0..length(spell) {
+      frame = frames.size
+      figures = if at > 0 and step < changeover_frames {
+        retiring = if spells[at - 1].skips_next() { 2 } else { 1 }
+        line.changing(spell.order, retiring, step, route.tilt(frame))
+      } else {
+        line.following(spell.order, route, frame)
+      }
+
+      frames.push(Frame { scene: Scene(route, frame, figures), spell: at })
+    }
+  }
+
+  frames
+}
+
+fn lay_road(edit rng: Rng, spells: [Spell]) -> Road {
+  var route = Road { first_tilt: if rng.chance(0.5) { wind.full_tilt } else { -wind.full_tilt } }
+  var start = 0
+  for spell in spells {
+    match spell.stretch {
+      :open => {}
+      :bend => route.bends.push(start + changeover_frames)
+      :barn => {
+        verge = road.windward(route.tilt(start))
+        distance = start * columns_per_frame + barn_lead
+        route.roadside.push(Roadside { landmark: :barn, distance, verge })
+      }
+    }
+
+    start += length(spell)
+  }
+
+  add_scenery(edit rng, edit route, start * columns_per_frame + road.middle_x)
+  route
+}
+
+// Fills the verges with everything but barns, in an order that doesn't soon repeat.
+fn add_scenery(edit rng: Rng, edit route: Road, end: Int) {
+  var sights = Landmark.all.filter(landmark => landmark != :barn)
+  rng.shuffle(edit sights)
+  var distance = -road.middle_x, placed = 0
+  while distance < end {
+    item = Roadside {
+      landmark: sights[placed % sights.size],
+      distance,
+      verge: Verge.all[rng.below(2)],
+    }
+
+    if route.roadside.all(other => are_apart(item, other)) {
+      route.roadside.push(item)
+      placed += 1
+    }
+
+    distance += rng.between(12, 30)
+  }
+}
+
+// Each needs room for its own wedge to be seen.
+fn are_apart(a: Roadside, b: Roadside) -> Bool {
+  gap = max(
+    b.distance - a.distance - a.landmark.width(),
+    a.distance - b.distance - b.landmark.width(),
+  )
+  a.verge != b.verge or gap >= 10
+}

@@ -1,0 +1,51 @@
+import ./riders { Rider }
+
+fn filmed(seed: u32, cheat: Rider) -> (List<Spell>, List<Frame>) {
+  var rng = random.new(seed)
+  spells = rota.deal(edit rng, cheat)
+  frames = shoot(edit rng, spells)
+  (spells, frames)
+}
+
+test "all six stay on the page and on the road, and never touch" (seed: u32, cheat: Rider) {
+  (_, frames) = filmed(seed, cheat)
+  expect frames.size == 120
+  for frame in frames {
+    figures = frame.scene.figures
+    expect figures.size == 6 and Set.of(figures.map(figure => figure.rider)).size == 6
+    for i, figure in figures {
+      (upper, lower) = frame.scene.edges(figure.x)
+      expect upper < figure.handlebars().y < lower
+      expect 3 <= figure.x <= 77 and 1 <= figure.y < scene.height - 1
+      expect figures[..i].all(
+        other => (other.x - figure.x).abs() >= 6 or (other.y - figure.y).abs() >= 3
+      )
+    }
+  }
+}
+
+test "by the end of each spell, bend or no bend, the line lies along the wind" (
+  seed: u32,
+  cheat: Rider,
+) {
+  (spells, frames) = filmed(seed, cheat)
+  var tilt = frames[0].scene.tilt
+  for at, spell in spells {
+    if spell.stretch == :bend { tilt = -tilt }
+    last = frames.last_where(frame => frame.spell == at) else panic("each spell has frames")
+    figures = last.scene.figures
+    expect last.scene.tilt == tilt
+    for place in 1..6 {
+      expect figures[place - 1].obstacle().shelters(figures[place].handlebars(), tilt)
+    }
+  }
+}
+
+test "a spell behind a barn lasts exactly as long as the barn" (seed: u32, cheat: Rider) {
+  (spells, frames) = filmed(seed, cheat)
+  for frame in frames {
+    // A bend can swing any landmark's wedge across the road for a moment.
+    if spells[frame.spell].stretch == :bend { continue }
+    expect frame.scene.is_exposed(frame.leader()) == (spells[frame.spell].stretch == :open)
+  }
+}
