@@ -1,0 +1,57 @@
+// A whole ride, which can't exist unless it's a fair puzzle.
+import random
+import ./film { Frame }
+import ./riders { Rider }
+import ./rota { Spell }
+
+// Each honest rider is seen in the wind at the front for at least this many frames.
+const honest_share = 14
+
+pub type Ride {
+  pub readonly cheat: Rider,
+  pub readonly spells: List<Spell>,
+  pub readonly frames: List<Frame>,
+}
+  // The cheat takes less than half as much wind as anyone else.
+  claim every rider: Rider {
+    rider == @cheat or 2 * frames_in_wind(@frames, @cheat) < frames_in_wind(@frames, rider)
+  }
+
+  // Watching the front is enough to tell the cheat from the rest.
+  claim every rider: Rider {
+    if rider == @cheat {
+      frames_leading_in_wind(@frames, rider) == 0
+    } else {
+      frames_leading_in_wind(@frames, rider) >= 14
+    }
+  }
+
+// The same seed always gives the same ride.
+pub fn Ride.new(seed: u32) -> Ride {
+  var rng = random.new(seed)
+  cheat = Rider.all[rng.below(Rider.all.size)]
+  spells = rota.deal(edit rng, cheat)
+  frames = film.shoot(edit rng, spells)
+
+  // The rota only intends who takes the wind. This measures it in the scenes that will be printed.
+  if not is_fair(frames, cheat) { panic("the rota dealt an unfair ride") }
+  Ride { cheat, spells, frames }
+}
+
+fn is_fair(frames: [Frame], cheat: Rider) -> Bool {
+  frames_leading_in_wind(frames, cheat) == 0 and Rider.all.all(rider => {
+    rider == cheat
+      or (frames_leading_in_wind(frames, rider) >= honest_share
+        and frames_in_wind(frames, rider) > 2 * frames_in_wind(frames, cheat))
+  })
+}
+
+pub fn frames_in_wind(frames: [Frame], rider: Rider) -> Int {
+  frames.count(frame => {
+    frame.scene.figures.any(figure => figure.rider == rider and frame.scene.is_exposed(figure))
+  })
+}
+
+pub fn frames_leading_in_wind(frames: [Frame], rider: Rider) -> Int {
+  frames.count(frame => frame.leader().rider == rider and frame.scene.is_exposed(frame.leader()))
+}
