@@ -3,8 +3,8 @@ import random { Rng }
 import ./line { changeover_frames }
 import ./riders { Figure }
 import ./road { Road, Roadside, Verge, columns_per_frame }
-import ./rota { Spell }
-import ./scene { Scene }
+import ./rota { Mishap, Spell }
+import ./scene { Litter, Scene }
 import ./scenery { Landmark }
 import ./wind
 
@@ -13,8 +13,12 @@ const spell_frames = 8
 // A barn that's this far ahead when a spell begins shelters the front until just when it ends.
 const barn_lead = 36
 
-// `spell` is the position in the rota of the spell that's being ridden.
-pub data Frame { scene: Scene, spell: Int }
+// A mishap begins this many frames before a spell ends, and lasts through the changeover.
+const mishap_lead = 4
+
+// `spell` is the position in the rota of the spell that's being ridden, and `troubled` is that of
+// the spell whose mishap is on show.
+pub data Frame { scene: Scene, spell: Int, troubled: Int? = none }
 
 // A scene's figures are in the order of the line.
 pub fn Frame.leader(self) -> Figure { @scene.figures[0] }
@@ -40,7 +44,36 @@ pub fn shoot(edit rng: Rng, spells: [Spell]) -> List<Frame> {
     }
   }
 
+  var end = 0
+  for at, spell in spells {
+    end += length(spell)
+    if spell.mishap is some(mishap) {
+      act_out(
+        edit frames[end - mishap_lead..end + changeover_frames],
+        mishap,
+        spell.skips_next(),
+        at,
+      )
+    }
+  }
+
   frames
+}
+
+fn act_out(edit frames: [Frame], mishap: Mishap, skips_turn: Bool, spell: Int) {
+  excuse = mishap.excuse
+  start = frames[0].scene.figure(mishap.rider)
+  for age, edit frame in frames {
+    frame.troubled = spell
+    is_drifting_back = skips_turn and age >= mishap_lead
+    edit figure = frame.scene.figure(mishap.rider)
+    figure.pose = excuse.pose
+    figure.cry = if is_drifting_back { :behind(excuse.cry) } else { :ahead(excuse.cry) }
+
+    // It tumbles down the wind, on the side of the line where nobody rides.
+    y = start.y + (2 + age) * frame.scene.tilt.sign()
+    frame.scene.litter = Litter { x: start.x - 4 * age, y, art: excuse.litter }
+  }
 }
 
 fn lay_road(edit rng: Rng, spells: [Spell]) -> Road {

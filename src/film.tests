@@ -49,3 +49,17 @@ test "a spell behind a barn lasts exactly as long as the barn" (seed: u32, cheat
     expect frame.scene.is_exposed(frame.leader()) == (spells[frame.spell].stretch == :open)
   }
 }
+
+test "each mishap is seen for eight frames, and its cry hides nobody" {
+  (spells, frames) = filmed(u32(each(0..20)), :cor)
+  for at, spell in spells {
+    shown = frames.filter(frame => frame.troubled == at)
+    expect shown.size == if spell.mishap is none { 0 } else { 8 }
+    mishap = spell.mishap else continue
+    for frame in shown {
+      picture = frame.scene.draw().print(:plain)
+      expect picture.contains(mishap.excuse.cry) and picture.count("(_)(_)") == 6
+      expect Rider.all.all(rider => picture.contains(rider.title))
+    }
+  }
+}

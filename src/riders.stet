@@ -1,6 +1,6 @@
 // The six cyclists, and how one of them stands on the page.
 import ./ink { Ink }
-import ./plate { Cell, Plate }
+import ./plate { Plate }
 import ./wind { Obstacle, Point }
 
 // Each title has three letters, which fill a jersey, and its own initial.
@@ -24,8 +24,11 @@ pub table Pose | back: Str | legs: Str | other_legs: Str {
 const wheels = "(_)(_)"
 const wedge_length = 24
 
+// Words that are printed beside a rider, on whichever side has room.
+pub type Cry = ahead(Text) | behind(Text)
+
 // A rider at a place on the page. `x` and `y` are the cell at the middle of the bicycle.
-pub data Figure { rider: Rider, x: Int, y: Int, pose: Pose = :easy }
+pub data Figure { rider: Rider, x: Int, y: Int, pose: Pose = :easy, cry: Cry? = none }
 
 pub fn Figure.obstacle(self) -> Obstacle {
   Obstacle { left: @x - 3, top: @y - 1, width: 6, height: 3, reach: wedge_length }
@@ -45,6 +48,15 @@ pub fn Figure.draw(self, edit block: Plate, frame: Int) {
 
   jersey = @pose.back.cut('J').0.char_count()
   block.write(left + jersey, @y - 1, @rider.title, @rider.lettering, @rider.jersey)
+
+  if @cry is some(cry) {
+    (x, words) = match cry {
+      :ahead(text) => (left + 6, "◀{text}")
+      :behind(text) => (left - text.char_count() - 1, "{text}▶")
+    }
+
+    block.write(x, @y, words, @rider.lettering, @rider.jersey)
+  }
 }
 
 test "every pose wears its rider's name, and fills no more than its obstacle" {

@@ -39,13 +39,15 @@ pub fn deal(edit rng: Rng, cheat: Rider) -> List<Spell> {
 fn try_deal(edit rng: Rng, order: [Rider], cheat: Rider) -> List<Spell>? {
   var unused = shuffled(edit rng, Excuse.all)
   var spells = try spells_for(deal_fates(edit rng, order, cheat), order, edit unused)
-  add_harmless_mishaps(edit rng, edit spells, unused, cheat)
+
+  // There's a bend in each half of the ride. The line is too ragged there to show a mishap.
   for (first, last) in [(2, 4), (8, 10)] {
     edit spell = spells[rng.between(first, last)]
-    if spell.stretch != :open { return none }
+    if spell.stretch != :open or spell.mishap is not none { return none }
     spell.stretch = :bend
   }
 
+  add_harmless_mishaps(edit rng, edit spells, unused, cheat)
   if has_room_for_barns(spells) and has_red_herring(spells, cheat) { spells } else { none }
 }
 
@@ -86,7 +88,10 @@ fn spells_for(fates: [Fate], order: [Rider], edit unused: List<Excuse>) -> List<
 
 // These befall honest riders in the back half of the line, who keep their places.
 fn add_harmless_mishaps(edit rng: Rng, edit spells: List<Spell>, unused: [Excuse], cheat: Rider) {
-  quiet = List.filled_by(spells.size - 1, i => i).filter(i => spells[i].mishap is none)
+  quiet = List
+    .filled_by(spells.size - 1, i => i)
+    .filter(i => spells[i].mishap is none and spells[i].stretch != :bend)
+
   for i, at in rng.sample(quiet, harmless_mishaps) {
     honest = spells[at].order[rider_count / 2..].filter(rider => rider != cheat)
     spells[at].mishap = Mishap { rider: honest[rng.below(honest.size)], excuse: unused[i] }

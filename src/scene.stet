@@ -2,12 +2,15 @@
 // they can't disagree. A scene doesn't know who the cheat is.
 import ./grain
 import ./plate { Cell, Plate }
-import ./riders { Figure }
+import ./riders { Figure, Rider }
 import ./road { Road }
 import ./scenery { Prop }
 import ./wind { Obstacle, Tilt, ticks_per_row }
 
 pub const height = 21
+
+// Something small that's blowing away. It gives no shelter.
+pub data Litter { x: Int, y: Int, art: Text }
 
 // `drops` says how the road curves: it has `Road.drop` for each column.
 pub data Scene {
@@ -16,11 +19,16 @@ pub data Scene {
   drops: List<Int>,
   props: List<Prop>,
   figures: List<Figure>,
+  litter: Litter? = none,
 }
 
 pub fn Scene.new(route: Road, frame: Int, take figures: List<Figure>) -> Scene {
   drops = List.filled_by(plate.width, x => route.drop(frame, x))
   Scene { frame, tilt: route.tilt(frame), drops, props: route.props(frame), figures }
+}
+
+pub fn Scene.figure(self, rider: Rider) -> edit Figure {
+  @figures.first_where(figure => figure.rider == rider) else panic("every rider is in the scene")
 }
 
 fn Scene.obstacles(self) -> List<Obstacle> {
@@ -37,6 +45,7 @@ pub fn Scene.draw(self) -> Plate {
   grain.cut(edit block, @tilt, @frame, @obstacles())
   @draw_edges(edit block)
   for prop in @props { prop.draw(edit block) }
+  if @litter is some(litter) { block.write(litter.x, litter.y, litter.art, :umber) }
   for figure in @figures { @as_seen(figure).draw(edit block, @frame) }
   block
 }
