@@ -10,5 +10,5 @@ pub table Excuse | cry: Str     | pose: Pose | litter: Str | report: Str {
   wasp           | "A wasp!"    | :flailing  | "zzz"       | "is in a dispute with a wasp."
   cap            | "My cap!"    | :flailing  | "▟█▄"       | "has lost a cap to the wind."
   map            | "The map!"   | :flailing  | "▞▚▞"       | "has unfolded the map, briefly."
-  sandwich       | "My lunch!"  | :flailing  | "◢█◣"       | "has been parted from a sandwich."
+  sandwich       | "My lunch!"  | :flailing  | "(≡)"       | "has been parted from a sandwich."
 }

@@ -16,9 +16,9 @@ const barn_lead = 36
 // A mishap begins this many frames before a spell ends, and lasts through the changeover.
 const mishap_lead = 4
 
-// `spell` is the position in the rota of the spell that's being ridden, and `troubled` is that of
-// the spell whose mishap is on show.
-pub data Frame { scene: Scene, spell: Int, troubled: Int? = none }
+// `spell` is the position in the rota of the spell that's being ridden, and `step` counts its
+// frames. `troubled` is the position of the spell whose mishap is on show.
+pub data Frame { scene: Scene, spell: Int, step: Int, troubled: Int? = none }
 
 // A scene's figures are in the order of the line.
 pub fn Frame.leader(self) -> Figure { @scene.figures[0] }
@@ -40,7 +40,7 @@ pub fn shoot(edit rng: Rng, spells: [Spell]) -> List<Frame> {
         line.following(spell.order, route, frame)
       }
 
-      frames.push(Frame { scene: Scene(route, frame, figures), spell: at })
+      frames.push(Frame { scene: Scene(route, frame, figures), spell: at, step })
     }
   }
 
@@ -71,7 +71,7 @@ fn act_out(edit frames: [Frame], mishap: Mishap, skips_turn: Bool, spell: Int) {
     figure.cry = if is_drifting_back { :behind(excuse.cry) } else { :ahead(excuse.cry) }
 
     // It tumbles down the wind, on the side of the line where nobody rides.
-    y = start.y + (2 + age) * frame.scene.tilt.sign()
+    y = start.y + (3 + age) * frame.scene.tilt.sign()
     frame.scene.litter = Litter { x: start.x - 4 * age, y, art: excuse.litter }
   }
 }

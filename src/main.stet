@@ -2,14 +2,15 @@
 import cli
 import colors { ColorSupport }
 import io
+import tasks
 import terminal
-import ./line
-import ./riders { Rider }
-import ./road
-import ./scene { Scene }
+import ./ride { Ride }
+import ./show { Sheet }
 
 // Six cyclists take turns in the wind. Watch for a minute, and name the one who doesn't.
 data Options {
+  ride: u32?,                  // the number of a ride to see again (default: a new one)
+  frame_time: Duration?,       // how long each frame stays (default: 500ms, or 0s in a pipe)
   color: ColorChoice = :auto,  // when to print in color
 }
 
@@ -26,11 +27,29 @@ fn color_support(choice: ColorChoice) -> ColorSupport {
   }
 }
 
+// How sheets reach the player.
+data Press { support: ColorSupport, frame_time: Duration }
+
+fn Press.print(self, sheets: [Sheet]) {
+  for sheet in sheets {
+    io.write_stdout(sheet.block.print(@support))
+    if tasks.sleep(@frame_time * sheet.beats) != :woke { fail NoAnswer {} }
+  }
+}
+
+fn play(press: Press, seed: u32) {
+  ride = Ride(seed)
+  press.print([show.title(seed)])
+  press.print(show.first_viewing(ride.spells, ride.frames))
+}
+
 fn main() -> u8 {
   options = cli.read<Options>("skipped") catch e { return cli.report(e) }
-  barn = road.Roadside { landmark: :barn, distance: 24, verge: :upper }
-  still = Scene(road.Road { first_tilt: 4, roadside: [barn] }, 0, line.formed(Rider.all, 4))
-  io.write_stdout(still.draw().print(color_support(options.color))) catch e {
+  frame_time = options.frame_time else if Terminal.is_terminal(:output) { 500ms } else { 0s }
+
+  // A chosen seed is kept short enough to pass on to a friend.
+  seed = options.ride else u32(Random.below(1_000_000))
+  play(Press { support: color_support(options.color), frame_time }, seed) catch e {
     return io.report(1, "skipped: {e}")
   }
 

@@ -29,8 +29,7 @@ pub fn Plate.write(edit self, x: Int, y: Int, text: Str, ink: Ink, ground: Ink =
 
 // Adds a line of words at the bottom, inside a margin of one column.
 pub fn Plate.add_line(edit self, text: Str, ink: Ink = :black, ground: Ink = :paper) {
-  require text.char_count() <= width - 2
-
+  if text.char_count() > width - 2 { panic("a caption is too long for the page") }
   @rows.push([Cell(' ', ink, ground); width])
   @write(1, @rows.size - 1, text, ink, ground)
 }

@@ -22,7 +22,7 @@ pub table Pose | back: Str | legs: Str | other_legs: Str {
 }
 
 const wheels = "(_)(_)"
-const wedge_length = 24
+const wedge_length = 32
 
 // Words that are printed beside a rider, on whichever side has room.
 pub type Cry = ahead(Text) | behind(Text)

@@ -3,4 +3,4 @@
 set -eu
 
 "$PROGRAM" < /dev/null > out
-for rider in Ada Bas Cor Dot Eli Fay; do grep -q "$rider●" out; done
+grep -q "frame 120 of 120" out

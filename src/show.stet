@@ -1,0 +1,67 @@
+// Lays out the sheets that are printed one after another.
+import ./captions
+import ./film { Frame }
+import ./grain
+import ./plate { Plate }
+import ./riders { Figure, Rider }
+import ./rota { Spell }
+import ./wind { Obstacle }
+
+// `beats` is how many frames' time the sheet is left to be looked at.
+pub data Sheet { block: Plate, beats: Int = 1 }
+
+// Every frame is the same height, so that each takes the last one's place as the terminal scrolls.
+pub fn framed(heading: Str, picture: Plate) -> Plate {
+  var block = Plate(0)
+  block.add_line(heading, :paper, :black)
+  block.add_plate(picture)
+  block
+}
+
+pub fn title(seed: u32) -> Sheet {
+  name = "W H O   S K I P P E D   T H E I R   T U R N"
+  sign = Obstacle { left: 28, top: 2, width: name.size + 4, height: 3, reach: 40 }
+  var picture = Plate(11)
+  grain.cut(edit picture, wind.full_tilt, 0, [sign])
+  for y, words in ["", "  {name}", ""] {
+    picture.write(sign.left, sign.top + y, words.pad_end(sign.width), :paper, :black)
+  }
+
+  var block = framed("Ride {seed}", picture)
+  block.add_line("")
+  block.add_line("Six riders share the work in a gale. Whoever is in front takes the wind, and")
+  block.add_line("the rest shelter in the bare paper behind. One of them is a cheat.")
+  block.add_line("")
+  block.add_line("Honest riders have mishaps too, so never mind the excuses. You have one")
+  block.add_line("minute to notice who is never seen sweating at the front.")
+  block.add_plate(lineup())
+  Sheet { block, beats: 20 }
+}
+
+// The six riders side by side, each above the name of their color.
+pub fn lineup() -> Plate {
+  var block = Plate(6)
+  for place, rider in Rider.all {
+    x = 10 + 12 * place
+    Figure { rider, x, y: 2 }.draw(edit block, 0)
+    block.write(x - rider.color.size / 2 - rider.color.size % 2, 4, rider.color, :black)
+  }
+
+  block
+}
+
+// This isn't told who the cheat is, so it can't print them any differently.
+pub fn first_viewing(spells: [Spell], frames: [Frame]) -> List<Sheet> {
+  frames.map(frame => {
+    (front, mishap) = captions.commentary(spells, frame)
+    var block = framed(heading("The ride", frame, frames.size), frame.scene.draw())
+    block.add_line(front)
+    block.add_line(mishap)
+    Sheet { block }
+  })
+}
+
+fn heading(name: Str, frame: Frame, count: Int) -> Text {
+  number = "frame {frame.scene.frame + 1} of {count}"
+  name.pad_end(plate.width - 2 - number.size) + number
+}
