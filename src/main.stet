@@ -4,7 +4,9 @@ import colors { ColorSupport }
 import io
 import tasks
 import terminal
+import ./accusation
 import ./ride { Ride }
+import ./riders { Rider }
 import ./show { Sheet }
 
 // Six cyclists take turns in the wind. Watch for a minute, and name the one who doesn't.
@@ -37,10 +39,22 @@ fn Press.print(self, sheets: [Sheet]) {
   }
 }
 
+// Asks until a line names one rider. Returns none if the input ends first.
+fn hear_accusation(press: Press) -> Rider? {
+  var input = io.stdin()
+  press.print([show.question()])
+  loop {
+    if accusation.read(try input.read_line()) is some(rider) { return rider }
+    press.print([show.question_again()])
+  }
+}
+
 fn play(press: Press, seed: u32) {
   ride = Ride(seed)
   press.print([show.title(seed)])
   press.print(show.first_viewing(ride.spells, ride.frames))
+  verdict = accusation.judge(hear_accusation(press), ride.cheat)
+  press.print([show.verdict(ride, verdict)])
 }
 
 fn main() -> u8 {

@@ -40,3 +40,35 @@ test "a ride's number brings it back" with scenarios {
     expect run_command("").stdout != first
   })
 }
+
+test "only the cheat's name is right" with scenarios {
+  cheat = Ride(7).cheat
+  accused = each(Rider.all)
+  with_game(() => {
+    played = run_command("--ride 7", input: "{accused.title}\n")
+    expect played.exit_code == 0 and played.stdout.contains("It was {cheat.title}.")
+    expect played.stdout.contains("Quite right.") == (accused == cheat)
+    expect played.stdout.contains("Wrong. {accused.title} took") == (accused != cheat)
+  })
+}
+
+test "an unclear answer is asked for again, and no answer is no accusation" with scenarios {
+  with_game(() => {
+    unclear = run_command("--ride 7", input: "\nada or bas\n{Ride(7).cheat.color}").stdout
+    expect unclear.count("Name just one of") == 2 and unclear.contains("Quite right.")
+
+    silent = run_command("--ride 7")
+    expect silent.exit_code == 0 and silent.stdout.contains("You name nobody")
+  })
+}
+
+test "nothing is revealed until the player answers" with scenarios {
+  with_game(() => {
+    game = start_command("--ride 7", has_terminal: true)
+    _ = tasks.sleep(1h)
+    expect game.terminal_output().contains("Who skipped their turn?")
+    expect not game.terminal_output().contains("It was")
+    game.type_text("ada\n")
+    expect game.wait_for_exit(5m) == 0 and game.terminal_output().contains("It was")
+  })
+}

@@ -1,8 +1,10 @@
 // Lays out the sheets that are printed one after another.
+import ./accusation { Verdict }
 import ./captions
 import ./film { Frame }
 import ./grain
 import ./plate { Plate }
+import ./ride { Ride }
 import ./riders { Figure, Rider }
 import ./rota { Spell }
 import ./wind { Obstacle }
@@ -39,7 +41,7 @@ pub fn title(seed: u32) -> Sheet {
 }
 
 // The six riders side by side, each above the name of their color.
-pub fn lineup() -> Plate {
+fn lineup() -> Plate {
   var block = Plate(6)
   for place, rider in Rider.all {
     x = 10 + 12 * place
@@ -59,6 +61,40 @@ pub fn first_viewing(spells: [Spell], frames: [Frame]) -> List<Sheet> {
     block.add_line(mishap)
     Sheet { block }
   })
+}
+
+pub fn question() -> Sheet {
+  var block = framed("One kilometer to go", lineup())
+  block.add_line("Who skipped their turn? Type a name or a color.")
+  Sheet { block, beats: 0 }
+}
+
+pub fn question_again() -> Sheet {
+  var block = Plate(0)
+  block.add_line("Name just one of {Rider.all.map(rider => rider.title).join(", ")}.")
+  Sheet { block, beats: 0 }
+}
+
+pub fn verdict(outing: Ride, judged: Verdict) -> Sheet {
+  cheat = outing.cheat.title
+  var block = framed("The verdict", Plate(1))
+  match judged {
+    :caught => block.add_line("Quite right. {cheat} is shocked, and not at all out of breath.")
+    :wronged(rider) => {
+      turns = outing.spells.count(spell => spell.leader() == rider and spell.stretch != :barn)
+      block.add_line(
+        "Wrong. {rider.title} took {turns} turns in the wind, and is too tired to be hurt."
+      )
+    }
+    :no_charge => block.add_line("You name nobody, which suits one rider very well.")
+  }
+
+  block.add_line(
+    "It was {cheat}. Here is the same ride again, with {cheat} in vermilion.",
+    :vermilion,
+  )
+  block.add_line("")
+  Sheet { block, beats: 10 }
 }
 
 fn heading(name: Str, frame: Frame, count: Int) -> Text {
