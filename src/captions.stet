@@ -1,6 +1,8 @@
 // The words under each frame.
+import ./excuses
 import ./film { Frame }
 import ./line
+import ./riders { Rider }
 import ./rota { Mishap, Spell }
 
 // These go round in order. A barn always brings out the last, but so does plain bad luck.
@@ -17,6 +19,40 @@ const arrivals: List<Text> = [
 // can't let that slip.
 pub fn commentary(spells: [Spell], frame: Frame) -> (Text, Text) {
   (about_front(spells, frame), mishap(spells, frame).map(seen => report(seen)) else "")
+}
+
+pub data Caption { text: Text, is_dodge: Bool = false }
+
+// The same two lines as they're told in the replay.
+pub fn hindsight(spells: [Spell], frame: Frame, cheat: Rider) -> (Caption, Caption) {
+  (front_in_hindsight(spells, frame, cheat), mishap_in_hindsight(spells, frame, cheat))
+}
+
+fn front_in_hindsight(spells: [Spell], frame: Frame, cheat: Rider) -> Caption {
+  spell = spells[frame.spell]
+  name = spell.leader().title
+  if spell.leader() == cheat {
+    dodge(spells[..=frame.spell], cheat, "leads heroically for the exact length of a barn.")
+  } else if spell.stretch == :barn {
+    Caption { text: "{name} gets a barn by luck, and has the decency to look embarrassed." }
+  } else {
+    Caption { text: about_front(spells, frame) }
+  }
+}
+
+fn mishap_in_hindsight(spells: [Spell], frame: Frame, cheat: Rider) -> Caption {
+  (some(at), some(seen)) = (frame.troubled, mishap(spells, frame)) else return Caption { text: "" }
+  if seen.rider == cheat {
+    dodge(spells[..=at], cheat, excuses.as_dodge(seen.excuse))
+  } else {
+    Caption { text: "{seen.rider.title} {excuses.as_truth(seen.excuse)}" }
+  }
+}
+
+// Captions the dodge in the last of these spells.
+fn dodge(so_far: [Spell], cheat: Rider, deed: Str) -> Caption {
+  number = so_far.count(spell => spell.leader() == cheat or spell.mishap?.rider == cheat)
+  Caption { text: "Dodge {number}: {cheat.title} {deed}", is_dodge: true }
 }
 
 fn about_front(spells: [Spell], frame: Frame) -> Text {

@@ -13,3 +13,27 @@ test "the commentary names the leader, and whoever is crying out" (seed: u32) {
     if frame.scene.tilt.abs() != 4 { expect front.starts_with("The road bends") }
   }
 }
+
+test "the replay captions the cheat's three dodges in order, and nobody else's" (seed: u32) {
+  ride = Ride(seed)
+  var dodges = List<Text>()
+  for frame in ride.frames {
+    (front, trouble) = hindsight(ride.spells, frame, ride.cheat)
+    expect front.is_dodge == (frame.leader().rider == ride.cheat)
+    expect trouble.is_dodge == (frame.scene.figure(ride.cheat).cry is not none)
+    for caption in [front, trouble] {
+      if caption.is_dodge { _ = dodges.push_unique(caption.text) }
+    }
+  }
+
+  expect dodges.size == 3
+  for i, text in dodges {
+    expect text.starts_with("Dodge {i + 1}: {ride.cheat.title} ")
+  }
+}
+
+test "every excuse fits on the page, however it's told" {
+  excuse = each(excuses.Excuse.all)
+  expect "Dodge 1: Ada {excuses.as_dodge(excuse)}".char_count() <= 78
+  expect "Ada {excuses.as_truth(excuse)}".char_count() <= 78
+}

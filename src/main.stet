@@ -55,6 +55,8 @@ fn play(press: Press, seed: u32) {
   press.print(show.first_viewing(ride.spells, ride.frames))
   verdict = accusation.judge(hear_accusation(press), ride.cheat)
   press.print([show.verdict(ride, verdict)])
+  press.print(show.replay(ride))
+  press.print([show.reckoning(ride)])
 }
 
 fn main() -> u8 {

@@ -1,6 +1,6 @@
 // The six cyclists, and how one of them stands on the page.
 import ./ink { Ink }
-import ./plate { Plate }
+import ./plate { Cell, Plate }
 import ./wind { Obstacle, Point }
 
 // Each title has three letters, which fill a jersey, and its own initial.
@@ -41,13 +41,23 @@ pub fn Figure.handlebars(self) -> Point {
 }
 
 pub fn Figure.draw(self, edit block: Plate, frame: Int) {
-  left = @x - 3
-  block.write(left, @y - 1, @pose.back, :black)
-  block.write(left, @y, if frame % 2 == 0 { @pose.legs } else { @pose.other_legs }, :black)
-  block.write(left, @y + 1, wheels, :black)
+  @stamp(edit block, frame, :black, @rider.lettering, @rider.jersey)
+}
 
-  jersey = @pose.back.cut('J').0.char_count()
-  block.write(left + jersey, @y - 1, @rider.title, @rider.lettering, @rider.jersey)
+// Prints the rider again in vermilion. Where there's no color, their wheels are filled in.
+pub fn Figure.brand(self, edit block: Plate, frame: Int) {
+  @stamp(edit block, frame, :vermilion, :paper, :vermilion)
+  for hub in [@x - 2, @x + 1] {
+    block.put(hub, @y + 1, Cell { ..Cell('_', :vermilion), plain: '#' })
+  }
+}
+
+fn Figure.stamp(self, edit block: Plate, frame: Int, outline: Ink, lettering: Ink, jersey: Ink) {
+  left = @x - 3
+  block.write(left, @y - 1, @pose.back, outline)
+  block.write(left, @y, if frame % 2 == 0 { @pose.legs } else { @pose.other_legs }, outline)
+  block.write(left, @y + 1, wheels, outline)
+  block.write(left + @pose.back.cut('J').0.char_count(), @y - 1, @rider.title, lettering, jersey)
 
   if @cry is some(cry) {
     (x, words) = match cry {
@@ -55,7 +65,7 @@ pub fn Figure.draw(self, edit block: Plate, frame: Int) {
       :behind(text) => (left - text.char_count() - 1, "{text}▶")
     }
 
-    block.write(x, @y, words, @rider.lettering, @rider.jersey)
+    block.write(x, @y, words, lettering, jersey)
   }
 }
 

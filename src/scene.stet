@@ -50,6 +50,13 @@ pub fn Scene.draw(self) -> Plate {
   block
 }
 
+// The same picture, overprinted with one rider in vermilion.
+pub fn Scene.draw_exposing(self, culprit: Rider) -> Plate {
+  var block = @draw()
+  @as_seen(@figure(culprit)).brand(edit block, @frame)
+  block
+}
+
 // Returns the heights, in ticks, of the road's upper and lower edges at a column.
 pub fn Scene.edges(self, x: Int) -> (Int, Int) {
   middle = road.middle_y * ticks_per_row + ticks_per_row / 2 + @drops[x]

@@ -97,6 +97,43 @@ pub fn verdict(outing: Ride, judged: Verdict) -> Sheet {
   Sheet { block, beats: 10 }
 }
 
+pub fn replay(outing: Ride) -> List<Sheet> {
+  outing.frames.map(frame => {
+    picture = frame.scene.draw_exposing(outing.cheat)
+    var block = framed(heading("The replay", frame, outing.frames.size), picture)
+    (front, mishap) = captions.hindsight(outing.spells, frame, outing.cheat)
+    for caption in [front, mishap] {
+      if caption.is_dodge {
+        block.add_line(caption.text, :paper, :vermilion)
+      } else {
+        block.add_line(caption.text)
+      }
+    }
+
+    Sheet { block }
+  })
+}
+
+// A bar for each rider, with a column for each frame that they spent in the wind.
+pub fn reckoning(outing: Ride) -> Sheet {
+  var bars = Plate(Rider.all.size + 2)
+  for place, rider in Rider.all.sorted_by(rider => -ride.frames_in_wind(outing.frames, rider)) {
+    total = ride.frames_in_wind(outing.frames, rider)
+    leading = ride.frames_leading_in_wind(outing.frames, rider)
+    y = place + 1
+    if rider == outing.cheat {
+      bars.write(1, y, rider.title, :paper, :vermilion)
+    } else {
+      bars.write(1, y, rider.title, rider.lettering, rider.jersey)
+    }
+
+    bars.write(6, y, "{"▇".repeat(leading)}{"░".repeat(total - leading)} {total}", :indigo)
+  }
+
+  bars.add_line("▇ at the front   ░ anywhere else", :indigo)
+  Sheet { block: framed("Frames spent in the wind", bars), beats: 12 }
+}
+
 fn heading(name: Str, frame: Frame, count: Int) -> Text {
   number = "frame {frame.scene.frame + 1} of {count}"
   name.pad_end(plate.width - 2 - number.size) + number

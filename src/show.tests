@@ -7,3 +7,41 @@ test "every sheet fills a terminal of 24 rows, and no vermilion is used before t
     )
   }
 }
+
+test "the replay is the very same ride, but for the ink on the cheat" {
+  outing = Ride(u32(each(0..4)))
+  first = first_viewing(outing.spells, outing.frames)
+  again = replay(outing)
+  expect again.size == first.size
+  for at, frame in outing.frames {
+    cheat = frame.scene.figure(outing.cheat)
+    expect again[at].block.rows.size == 24 and again[at].beats == first[at].beats
+    for y in 0..frame.scene.draw().rows.size {
+      for x, before in first[at].block.rows[y + 1] {
+        after = again[at].block.rows[y + 1][x]
+        is_vermilion = after.ink == :vermilion or after.ground == :vermilion
+        is_cheat = cheat.x - 3 <= x < cheat.x + 3 and (y - cheat.y).abs() <= 1
+        could_be_cry = cheat.cry is not none and y == cheat.y and (x - cheat.x).abs() <= 14
+        expect after.glyph == before.glyph
+        if is_cheat { expect is_vermilion }
+        if after != before { expect is_vermilion and (is_cheat or could_be_cry) }
+      }
+    }
+  }
+}
+
+test "without color, the replay fills in the cheat's wheels" {
+  for sheet in replay(Ride(7)) {
+    printed = sheet.block.print(:plain)
+    expect printed.count("(#)(#)") == 1 and printed.count("(_)(_)") == 5
+  }
+}
+
+test "the reckoning has the cheat last, with no time at the front" (seed: u32) {
+  outing = Ride(seed)
+  bars = reckoning(outing).block.print(:plain).lines()[2..8]
+  expect bars[5].starts_with(" {outing.cheat.title}") and not bars[5].contains("▇")
+  for bar in bars {
+    expect bar.words().last()?.to_int() == bar.count("▇") + bar.count("░")
+  }
+}
