@@ -5,6 +5,7 @@ import io
 import tasks
 import terminal
 import ./accusation
+import ./finish
 import ./ride { Ride }
 import ./riders { Rider }
 import ./show { Sheet }
@@ -57,6 +58,7 @@ fn play(press: Press, seed: u32) {
   press.print([show.verdict(ride, verdict)])
   press.print(show.replay(ride))
   press.print([show.reckoning(ride)])
+  press.print(show.epilogue("The last kilometer", finish.last_kilometer(ride), ride.cheat))
 }
 
 fn main() -> u8 {

@@ -20,6 +20,7 @@ pub data Scene {
   props: List<Prop>,
   figures: List<Figure>,
   litter: Litter? = none,
+  finish_x: Int? = none,
 }
 
 pub fn Scene.new(route: Road, frame: Int, take figures: List<Figure>) -> Scene {
@@ -44,6 +45,7 @@ pub fn Scene.draw(self) -> Plate {
   @draw_fields(edit block)
   grain.cut(edit block, @tilt, @frame, @obstacles())
   @draw_edges(edit block)
+  if @finish_x is some(x) { draw_finish_line(edit block, x) }
   for prop in @props { prop.draw(edit block) }
   if @litter is some(litter) { block.write(litter.x, litter.y, litter.art, :umber) }
   for figure in @figures { @as_seen(figure).draw(edit block, @frame) }
@@ -82,6 +84,13 @@ fn Scene.draw_edges(self, edit block: Plate) {
       y = edge.floor_div(ticks_per_row)
       if 0 <= y < height { block.put(x, y, Cell { ..block.rows[y][x], plain: '═' }) }
     }
+  }
+}
+
+// The finish is always on a straight.
+fn draw_finish_line(edit block: Plate, x: Int) {
+  for y in road.middle_y - road.half_width + 1..road.middle_y + road.half_width {
+    block.write(x, y, "▀▄▀", :black)
   }
 }
 

@@ -2,6 +2,7 @@
 import ./accusation { Verdict }
 import ./captions
 import ./film { Frame }
+import ./finish { Panel }
 import ./grain
 import ./plate { Plate }
 import ./ride { Ride }
@@ -132,6 +133,15 @@ pub fn reckoning(outing: Ride) -> Sheet {
 
   bars.add_line("▇ at the front   ░ anywhere else", :indigo)
   Sheet { block: framed("Frames spent in the wind", bars), beats: 12 }
+}
+
+pub fn epilogue(name: Str, panels: [Panel], cheat: Rider) -> List<Sheet> {
+  panels.map(panel => {
+    var block = framed(name, panel.scene.draw_exposing(cheat))
+    block.add_line(panel.lines.0)
+    block.add_line(panel.lines.1)
+    Sheet { block }
+  })
 }
 
 fn heading(name: Str, frame: Frame, count: Int) -> Text {

@@ -1,0 +1,18 @@
+// Checks that the cheat is in the wind, and that all six can be seen whole.
+fn expect_comeuppance(panel: Panel, cheat: Rider) {
+  expect panel.scene.is_exposed(panel.scene.figure(cheat))
+  picture = panel.scene.draw().print(:plain)
+  expect picture.count("(_)(_)") == 6 and Rider.all.all(rider => picture.contains(rider.title))
+}
+
+test "the cheat takes the wind for the whole last kilometer, and is the last over the line" {
+  outing = Ride(u32(each(0..6)))
+  panels = last_kilometer(outing)
+  for panel in panels { expect_comeuppance(panel, outing.cheat) }
+
+  last = panels[panels.size - 1].scene
+  finish_x = last.finish_x else panic("the finish is in sight")
+  for figure in last.figures {
+    expect (figure.x > finish_x) == (figure.rider != outing.cheat)
+  }
+}
