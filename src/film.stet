@@ -5,7 +5,7 @@ import ./riders { Figure }
 import ./road { Road, Roadside, Verge, columns_per_frame }
 import ./rota { Mishap, Spell }
 import ./scene { Litter, Scene }
-import ./scenery { Landmark }
+import ./scenery
 import ./wind
 
 const spell_frames = 8
@@ -97,10 +97,9 @@ fn lay_road(edit rng: Rng, spells: [Spell]) -> Road {
   route
 }
 
-// Fills the verges with everything but barns, in an order that doesn't soon repeat.
+// Fills the verges with sights, in an order that doesn't soon repeat.
 fn add_scenery(edit rng: Rng, edit route: Road, end: Int) {
-  var sights = Landmark.all.filter(landmark => landmark != :barn)
-  rng.shuffle(edit sights)
+  sights = rng.sample(scenery.sights, scenery.sights.size)
   var distance = -road.middle_x, placed = 0
   while distance < end {
     item = Roadside {

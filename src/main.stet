@@ -6,6 +6,7 @@ import tasks
 import terminal
 import ./accusation
 import ./finish
+import ./revenge
 import ./ride { Ride }
 import ./riders { Rider }
 import ./show { Sheet }
@@ -59,6 +60,10 @@ fn play(press: Press, seed: u32) {
   press.print(show.replay(ride))
   press.print([show.reckoning(ride)])
   press.print(show.epilogue("The last kilometer", finish.last_kilometer(ride), ride.cheat))
+  press.print(
+    show.epilogue("The prize-giving", revenge.for_ride(seed).panels(ride.cheat), ride.cheat)
+  )
+  press.print([show.colophon(seed)])
 }
 
 fn main() -> u8 {

@@ -13,7 +13,13 @@ pub table Landmark | art: Str     | ink: Ink | reach: Int {
   cow              | cow_art      | :black   | 12
   sheep            | sheep_art    | :black   | 10
   washing          | washing_art  | :purple  | 12
+  vane             | vane_art     | :black   | 4
+  cake             | cake_art     | :umber   | 24
+  umbrella         | umbrella_art | :black   | 12
 }
+
+// What may turn up anywhere along the way. The rest are placed on purpose.
+pub const sights: List<Landmark> = [:windmill, :chapel, :poplars, :haystack, :cow, :sheep, :washing]
 
 const barn_art = """
     ▄██████████████▄
@@ -66,6 +72,23 @@ const washing_art = """
   ┃         ┃
   """
 
+const vane_art = """
+  W━━━━╋━━━━E
+       ┃
+  """
+
+const cake_art = """
+    ¡ ¡ ¡
+   ▐█████▌
+  ▀▀▀▀█▀▀▀▀
+     ▄█▄
+  """
+
+const umbrella_art = """
+   ▄▄█████▄▄
+  ▀▀▀▀▀┃▀▀▀▀▀
+  """
+
 pub fn Landmark.width(self) -> Int {
   @art.lines().map(row => row.char_count()).max() else panic("a landmark has art")
 }
@@ -73,7 +96,7 @@ pub fn Landmark.width(self) -> Int {
 pub fn Landmark.height(self) -> Int { @art.lines().size }
 
 // A landmark at a place on the page.
-pub data Prop { landmark: Landmark, left: Int, top: Int }
+pub data Prop { landmark: Landmark, left: Int, top: Int, ground: Ink = :field }
 
 pub fn Prop.obstacle(self) -> Obstacle {
   Obstacle {
@@ -89,7 +112,7 @@ pub fn Prop.obstacle(self) -> Obstacle {
 pub fn Prop.draw(self, edit block: Plate) {
   for y, row in @landmark.art.lines() {
     inked = row.trim_start()
-    block.write(@left + row.size - inked.size, @top + y, inked, @landmark.ink, :field)
+    block.write(@left + row.size - inked.size, @top + y, inked, @landmark.ink, @ground)
   }
 }
 

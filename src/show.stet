@@ -144,6 +144,12 @@ pub fn epilogue(name: Str, panels: [Panel], cheat: Rider) -> List<Sheet> {
   })
 }
 
+pub fn colophon(seed: u32) -> Sheet {
+  var block = Plate(0)
+  block.add_line("To set this ride for a friend, use --ride {seed}", :paper, :black)
+  Sheet { block, beats: 0 }
+}
+
 fn heading(name: Str, frame: Frame, count: Int) -> Text {
   number = "frame {frame.scene.frame + 1} of {count}"
   name.pad_end(plate.width - 2 - number.size) + number

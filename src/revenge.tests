@@ -1,0 +1,17 @@
+test "in every revenge the cheat is in the wind, and all six can be seen" {
+  cheat = each(Rider.ada, Rider.fay)
+  for panel in each(Revenge.all).panels(cheat) {
+    expect panel.scene.is_exposed(panel.scene.figure(cheat))
+    picture = panel.scene.draw().print(:plain)
+    expect picture.count("(_)(_)") == 6 and Rider.all.all(rider => picture.contains(rider.title))
+    expect panel.lines.0.char_count() <= 78 and panel.lines.1.char_count() <= 78
+  }
+}
+
+test "the five enjoy the weathervane and the cake from shelter" {
+  scene = each(Revenge.weathervane, Revenge.windbreak).scene(:cor, 0)
+  expect scene.figures.filter(figure => scene.is_exposed(figure)).map(figure => figure.rider)
+    == [Rider.cor]
+}
+
+expect [u32(0), 1, 2].map(seed => for_ride(seed)) == Revenge.all
