@@ -73,6 +73,8 @@ fn main() -> u8 {
   // A chosen seed is kept short enough to pass on to a friend.
   seed = options.ride else u32(Random.below(1_000_000))
   play(Press { support: color_support(options.color), frame_time }, seed) catch e {
+    // A reader that has seen enough, such as `head`, needs no message.
+    if e is io.Error { reason: :closed, .. } { return 141 }
     return io.report(1, "skipped: {e}")
   }
 

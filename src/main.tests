@@ -72,3 +72,11 @@ test "nothing is revealed until the player answers" with scenarios {
     expect game.wait_for_exit(5m) == 0 and game.terminal_output().contains("It was")
   })
 }
+
+test "a reader that goes away ends the game quietly" with scenarios {
+  with_game(() => {
+    game = start_command("")
+    game.close_output()
+    expect game.wait_for_exit(1m) == 141 and game.stderr() == ""
+  })
+}

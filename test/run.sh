@@ -1,6 +1,28 @@
 #!/bin/sh
-# Runs the built program, $PROGRAM, in an empty folder.
+# Plays whole games with the built program, $PROGRAM, in an empty folder.
 set -eu
 
-"$PROGRAM" < /dev/null > out
-grep -q "frame 120 of 120" out
+escape=$(printf '\033')
+
+# The parts come in order, and the same ride names the same cheat whoever is accused.
+echo ada | "$PROGRAM" --ride 4294967295 > plain
+grep -oE '^ (The [a-z -]*[a-z]( {2}|$)|One kilometer|Frames spent)' plain | sed 's/ *$//' | uniq > parts
+printf ' %s\n' 'The ride' 'One kilometer' 'The verdict' 'The replay' 'Frames spent' \
+  'The last kilometer' 'The prize-giving' | diff - parts
+cheat=$(sed -n 's/^ It was \([A-Za-z]*\)\..*/\1/p' plain)
+echo "$cheat" | "$PROGRAM" --ride 4294967295 --color always > color
+grep -q "Quite right. $cheat" color
+
+# It prints whole lines. The only escapes set colors, and a pipe gets none unless it asks.
+test "$(grep -c "$escape" plain)" = 0
+test "$(sed "s/$escape\[[0-9;]*m//g" color | grep -c "$escape")" = 0
+
+# A very long line of nonsense is just asked for again.
+{ head -c 20000000 /dev/zero | tr '\0' '\377'; echo; echo "$cheat"; } \
+  | "$PROGRAM" --ride 4294967295 > long
+grep -q 'Name just one of' long
+grep -q 'Quite right' long
+
+code=0
+"$PROGRAM" --ride 4294967296 2> err || code=$?
+test "$code" = 2
