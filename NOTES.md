@@ -14,3 +14,17 @@
 5. When the road bends, the line forms again along the new wind, with all six on the road.
 6. The replay is the very same ride, with the culprit in vermilion and every dodge captioned.
 7. I'm told that I'm right if, and only if, I named the cheat.
+
+## Other rules
+- Each rider's turn comes three times. The cheat dodges two with a mishap and one behind a barn.
+- By luck, three honest riders each miss one turn to a mishap, and a fourth gets a barn. Three more
+  honest mishaps cost no turn, and some honest rider has at least as many mishaps as the cheat.
+- The road bends twice. The picture turns with it, so the riders always head to the right.
+- A rider is in the wind when their handlebars are in nobody's wedge. They're then drawn sweating,
+  unless they're having a mishap.
+- The first viewing and the replay both stop a kilometer from the finish, since the revenge would
+  give the cheat away. The ride's number picks one of three revenges.
+- An accusation is any line that names exactly one rider, by name or color, or that is just an
+  initial. Any other line is asked for again. If the input ends, the replay runs with nobody accused.
+- The exit code is 0 whether you're right or wrong, 2 for a bad option, 1 if input or output fails,
+  and 141, with no message, if the output's reader goes away.
