@@ -17,4 +17,35 @@ test "a line that names nobody, or two riders, accuses nobody" {
   expect read([0xff, 0xfe]) == none
 }
 
+test "any punctuation ends a name, and a letter with an accent doesn't" {
+  expect read(each("Ada’s the cheat", "“Ada”", "¡Ada!", "Ada\u{a0}", "“A”")) == :ada
+  expect read(each("Ada… or Bas", "Ada’s too tired, and so is Bas", "ada—bas", "Adaé")) == none
+}
+
+// A player who tries to scroll back with the keyboard types these.
+test "a cursor key isn't an initial" {
+  key = each("\u{1b}[A", "\u{1b}[B", "\u{1b}[C", "\u{1b}[D", "\u{1b}[F", "\u{1b}[1;2A", "\u{1b}b")
+  expect read(key) == none
+  expect read("{key} eli") == :eli
+}
+
+test "an initial has to stand alone" { expect read(each("a1", "1 a 2", "b 4", "e e")) == none }
+
+type Word = name(Rider) | color(Rider) | other
+
+test "a line accuses a rider just when it names them and nobody else" (words: List<Word>) {
+  gap = each(" ", ", ", "/", "… ", "’s ")
+  line = words.map(word => match word {
+    :name(rider) => "{rider.title}"
+    :color(rider) => "{rider.color}"
+    :other => "perhaps"
+  })
+
+  for rider in Rider.all {
+    mentions = words.count(word => word == :name(rider) or word == :color(rider))
+    expect (read(line.join(gap)) == rider)
+      == (mentions > 0 and mentions == words.count(word => word != :other))
+  }
+}
+
 test "no line can crash the reader" (line: List<u8>) { _ = read(line) }
