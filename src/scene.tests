@@ -1,3 +1,7 @@
+import ./ride { Ride }
+import ./rota
+import ./wind { Point }
+
 const ada = Figure { rider: :ada, x: 50, y: 8 }
 const bas = Figure { rider: :bas, x: 42, y: 10 }
 
@@ -20,4 +24,83 @@ test "a barn shelters the front only from the windward verge" {
   leader = Figure { rider: :ada, x: 55, y: 5 }
   expect Scene(Road { first_tilt: 4, roadside: [barn] }, 0, [leader]).is_exposed(leader)
     == (verge == :lower)
+}
+
+type FrameNumber = Int where 0 <= it < 120
+
+// These are listed afresh, so that a wedge which the scene forgets, or makes up, is noticed.
+fn casters(scene: Scene) -> List<Obstacle> {
+  scene.props.map(prop => prop.obstacle()) + scene.figures.map(figure => figure.obstacle())
+}
+
+// Whether a rider, a cry, a landmark or litter may be printed over the wind in this cell.
+fn is_overprinted(scene: Scene, solids: [Obstacle], x: Int, y: Int) -> Bool {
+  solids.any(solid => 0 <= x - solid.left < solid.width and 0 <= y - solid.top < solid.height)
+    or scene.figures.any(figure => {
+      figure.cry is not none and y == figure.y and (x - figure.x).abs() <= 14
+    })
+    or (scene.litter is some(litter) and y == litter.y and 0 <= x - litter.x < 3)
+}
+
+fn is_stroke(cell: Cell) -> Bool { cell.ink == :indigo or cell.ground == :indigo }
+
+fn expect_bare_just_where_sheltered(scene: Scene) {
+  solids = casters(scene)
+  for figure in scene.figures {
+    expect scene.is_exposed(figure)
+      == not solids.any(solid => solid.shelters(figure.handlebars(), scene.tilt))
+  }
+
+  var open = Plate(height)
+  grain.cut(edit open, scene.tilt, scene.frame, [])
+  var bare_cells = 0
+  for y, row in scene.draw().rows {
+    for x, cell in row {
+      if is_overprinted(scene, solids, x, y) { continue }
+      sheltered_ticks = List
+        .filled_by(16, tick => Point { x, y: 16 * y + tick })
+        .count(point => wind.is_sheltered(point, solids, scene.tilt))
+
+      if sheltered_ticks == 16 {
+        expect cell.glyph == ' ' and cell.plain is ' ' | '═' and cell.ground is :paper | :field
+        bare_cells += 1
+      } else if sheltered_ticks == 0 {
+        expect cell.glyph == open.rows[y][x].glyph and is_stroke(cell)
+      }
+    }
+  }
+
+  expect bare_cells > 0  // Otherwise no wedge was compared.
+}
+
+test "in any frame, the paper is bare just where a rider would be counted as sheltered" (
+  seed: u32,
+  at: FrameNumber,
+) {
+  expect_bare_just_where_sheltered(Ride(seed).frames[at].scene)
+}
+
+test "the paper agrees with the count all through a bend, and behind a barn" {
+  outing = Ride(7)
+  stretch = each(rota.Stretch.bend, rota.Stretch.barn)
+  spell = outing.spells.find_where(spell => spell.stretch == stretch) else panic("a ride has both")
+  for frame in outing.frames {
+    if frame.spell == spell { expect_bare_just_where_sheltered(frame.scene) }
+  }
+}
+
+test "in any frame, the road is printed between its edges, with fields on each side" (
+  seed: u32,
+  at: FrameNumber,
+) {
+  scene = Scene { ..Ride(seed).frames[at].scene, figures: [], props: [], litter: none }
+  for y, row in scene.draw().rows {
+    for x, cell in row {
+      (upper, lower) = scene.edges(x)
+      (top, bottom) = (upper.floor_div(16), lower.floor_div(16))
+      ground = if cell.ground == :indigo { cell.ink } else { cell.ground }
+      expect ground == if top < y < bottom { :paper } else { :field }
+      expect (cell.plain == '═') == (y == top or y == bottom)
+    }
+  }
 }
