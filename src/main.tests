@@ -1,6 +1,7 @@
 // These tests run the real main on a simulated machine.
 import tasks
 import server/scenarios { run_command, start_command }
+import ./spectator
 
 fn with_game(scene: fn()) { scenarios.run(main, autostart: false, scene) }
 
@@ -78,5 +79,70 @@ test "a reader that goes away ends the game quietly" with scenarios {
     game = start_command("")
     game.close_output()
     expect game.wait_for_exit(1m) == 141 and game.stderr() == ""
+  })
+}
+
+// The rest of these tests look only at what's printed. These rides end with different revenges.
+fn each_ride() -> u32 { u32(each(7, 999_999, 4_294_967_294)) }
+
+fn printed(seed: u32, answer: Str = "") -> Text {
+  run_command("--ride {seed} --color always", input: answer).stdout
+}
+
+test "a player who only watches the front catches the cheat" with scenarios {
+  seed = each_ride()
+  with_game(() => {
+    viewing = spectator.pages(printed(seed), "The ride")
+    expect viewing.size == 120 and viewing.all(page => page.sightings().size == 6)
+
+    [suspect] = spectator.suspects(viewing) else panic("there should be just one suspect")
+    workers = viewing.flat_map(page => page.sweating_in_front())
+    for rider in Rider.all {
+      if rider != suspect { expect workers.count(worker => worker == rider) >= 14 }
+    }
+
+    expect printed(seed, suspect.color).contains("Quite right. {suspect.title} ")
+  })
+}
+
+test "no vermilion is printed until the player has named somebody" with scenarios {
+  seed = each_ride()
+  with_game(() => {
+    game = start_command("--ride {seed} --color always")
+    game.type_text("who knows\n")
+    _ = tasks.sleep(1h)
+    so_far = game.stdout()
+    expect so_far.contains("Who skipped their turn?") and so_far.contains("Name just one of")
+    expect not spectator.has_vermilion(so_far)
+
+    game.type_text("ada\n")
+    expect game.wait_for_exit(1m) == 0 and spectator.has_vermilion(game.stdout())
+  })
+}
+
+test "the replay that's printed is the ride that was printed first" with scenarios {
+  seed = each_ride()
+  with_game(() => {
+    output = printed(seed)
+    first = spectator.pages(output, "The ride")
+    again = spectator.pages(output, "The replay")
+    expect first.size == 120 and again.size == 120
+
+    [cheat] = spectator.suspects(first) else panic("there should be just one suspect")
+    for at, page in first {
+      expect spectator.text(again[at].rows[0]).ends_with(" frame {at + 1} of 120 ")
+      seen = page.sighting(cheat)
+      for y, row in page.picture() {
+        for x, before in row {
+          after = again[at].picture()[y][x]
+          is_cheat = 0 <= x - seen.left < 6 and 0 <= y - seen.top < 3
+          cry_size = seen.cry.map(cry => cry.char_count() + 1) else 0
+          could_be_cry = y == seen.top + 1 and -cry_size <= x - seen.left < 6 + cry_size
+          expect after.glyph == before.glyph
+          if is_cheat { expect after.is_vermilion() }
+          if after != before { expect after.is_vermilion() and (is_cheat or could_be_cry) }
+        }
+      }
+    }
   })
 }
