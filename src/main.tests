@@ -1,7 +1,8 @@
 // These tests run the real main on a simulated machine.
 import tasks
 import server/scenarios { run_command, start_command }
-import ./spectator
+import ./excuses { Excuse }
+import ./spectator { Page }
 
 fn with_game(scene: fn()) { scenarios.run(main, autostart: false, scene) }
 
@@ -144,5 +145,109 @@ test "the replay that's printed is the ride that was printed first" with scenari
         }
       }
     }
+  })
+}
+
+// Who is crying out on this page, and what about.
+fn mishap_on(page: Page) -> (Rider, Excuse)? {
+  seen = try page.sightings().first_where(seen => seen.cry is not none)
+  excuse = Excuse.all.first_where(excuse => seen.cry == excuse.cry) else panic("a cry is garbled")
+  (seen.rider, excuse)
+}
+
+test "the first viewing's words say who leads and what has gone wrong, and no more" with scenarios {
+  seed = each_ride()
+  with_game(() => {
+    for page in spectator.pages(printed(seed), "The ride") {
+      (front, trouble) = page.words()
+      [leader] =
+        Rider.all.filter(rider => front.contains(rider.title)) else panic("one rider leads")
+      expect page.sightings().all(other => other.left <= page.sighting(leader).left)
+      expect trouble == match mishap_on(page) {
+        some((rider, excuse)) => "{rider.title} {excuse.report}"
+        none => ""
+      }
+    }
+  })
+}
+
+test "the replay prints each dodge's caption under it, and clears the honest" with scenarios {
+  seed = each_ride()
+  with_game(() => {
+    output = printed(seed)
+    first = spectator.pages(output, "The ride")
+    [cheat] = spectator.suspects(first) else panic("there should be just one suspect")
+    var dodges = List<Text>()
+    for at, page in spectator.pages(output, "The replay") {
+      (front, trouble) = page.words()
+      (first_front, _) = first[at].words()
+      is_leading = first_front.contains(cheat.title)
+      is_malingering = page.sighting(cheat).cry is not none
+      expect page.captions().map(row => row.any(mark => mark.is_vermilion()))
+        == [is_leading, is_malingering]
+
+      if is_leading {
+        expect front.ends_with(": {cheat.title} leads heroically for the exact length of a barn.")
+        _ = dodges.push_unique(front)
+      } else {
+        expect front == first_front or front.starts_with("{first_front[..3]} gets a barn by luck")
+      }
+
+      match mishap_on(page) {
+        some((rider, excuse)) if rider == cheat => {
+          expect trouble.ends_with(": {cheat.title} {excuses.as_dodge(excuse)}")
+          _ = dodges.push_unique(trouble)
+        }
+        some((rider, excuse)) => expect trouble == "{rider.title} {excuses.as_truth(excuse)}"
+        none => expect trouble == ""
+      }
+    }
+
+    expect dodges.map(dodge => "{dodge.cut(':').0}") == ["Dodge 1", "Dodge 2", "Dodge 3"]
+  })
+}
+
+test "the reckoning adds up the sweat that was seen" with scenarios {
+  seed = each_ride()
+  with_game(() => {
+    output = printed(seed)
+    viewing = spectator.pages(output, "The ride")
+    sightings = viewing.flat_map(page => page.sightings())
+    [reckoning] = spectator.pages(output, "Frames spent in the wind") else panic("there's one")
+    bars = reckoning.rows[2..8].map(row => spectator.text(row))
+    for rider in Rider.all {
+      bar = bars.first_where(bar => bar.starts_with(" {rider.title}")) else panic("each has a bar")
+      sweating = sightings.count(seen => seen.rider == rider and seen.is_sweating)
+      expect bar.count("▇") == viewing.count(page => {
+        page.words().0.contains(rider.title) and page.sighting(rider).is_sweating
+      })
+
+      // A rider who is having a mishap doesn't sweat, so the page can't say about those frames.
+      troubled = sightings.count(seen => seen.rider == rider and seen.cry is not none)
+      expect sweating <= bar.count("▇") + bar.count("░") <= sweating + troubled
+    }
+  })
+}
+
+test "the revenge is taken on the cheat, and the last line has the ride's number" with scenarios {
+  seed = each_ride()
+  with_game(() => {
+    output = printed(seed)
+    [cheat] = spectator.suspects(spectator.pages(output, "The ride")) else panic("there's one")
+    for heading in ["The last kilometer", "The prize-giving"] {
+      pages = spectator.pages(output, heading)
+      expect pages.size > 0
+      for page in pages {
+        branded =
+          page.sightings().filter(seen => page.picture()[seen.top][seen.left].is_vermilion())
+        expect branded.map(seen => seen.rider) == [cheat]
+        (above, below) = page.words()
+        expect above != "" and below != "" and above != below
+        expect Rider.all.filter(rider => "{above} {below}".contains(rider.title)) == [cheat]
+      }
+    }
+
+    expect output.contains(["weathervane", "windbreak", "umbrella"][Int(seed) % 3])
+    expect output.lines().last()?.contains(" --ride {seed} ") == true
   })
 }

@@ -45,3 +45,27 @@ test "the reckoning has the cheat last, with no time at the front" (seed: u32) {
     expect bar.words().last()?.to_int() == bar.count("▇") + bar.count("░")
   }
 }
+
+test "a wronged rider is credited with just the turns that they were seen to take" (seed: u32) {
+  outing = Ride(seed)
+  for rider in Rider.all {
+    if rider == outing.cheat { continue }
+    in_wind = outing.frames.filter(frame => {
+      frame.leader().rider == rider and frame.scene.is_exposed(frame.leader())
+    })
+
+    turns = Set.of(in_wind.map(frame => frame.spell)).size
+    expect verdict(outing, :wronged(rider)).block
+      .print(:plain)
+      .contains("Wrong. {rider.title} took {turns} turns in the wind")
+  }
+}
+
+test "every verdict names the cheat, and only one says that you're right" {
+  outing = Ride(7)
+  judged = each(Verdict.caught, Verdict.wronged(:ada), Verdict.no_charge)
+  words = verdict(outing, judged).block.print(:plain)
+  expect words.contains("It was Eli. Here is the same ride again, with Eli in vermilion.")
+  expect words.contains("right") == (judged == :caught)
+  expect words.contains("Wrong") == (judged is :wronged(_))
+}

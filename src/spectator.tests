@@ -49,6 +49,8 @@ pub fn Page.picture(self) -> [List<Mark>] { @rows[1..22] }
 // The line about the front, and the line about any mishap.
 pub fn Page.captions(self) -> [List<Mark>] { @rows[22..] }
 
+pub fn Page.words(self) -> (Text, Text) { (text(@rows[22]).trim(), text(@rows[23]).trim()) }
+
 // A rider as they appear in a picture. `left` and `top` are the corner of their six by three cells.
 pub data Sighting { rider: Rider, left: Int, top: Int, is_sweating: Bool, cry: Text? }
 
