@@ -37,3 +37,13 @@ test "every excuse fits on the page, however it's told" {
   expect "Dodge 1: Ada {excuses.as_dodge(excuse)}".char_count() <= 78
   expect "Ada {excuses.as_truth(excuse)}".char_count() <= 78
 }
+
+test "the commentary has the same words for the cheat's barn as for the lucky one" (seed: u32) {
+  ride = Ride(seed)
+  for frame in ride.frames {
+    if ride.spells[frame.spell].stretch == :barn {
+      expect commentary(ride.spells, frame).0
+        == "{frame.leader().rider.title} surges heroically to the front."
+    }
+  }
+}

@@ -47,3 +47,57 @@ test "the cheat's place at the start gives nothing away" {
   places = List.filled_by(600, seed => dealt(u32(seed), :ada)[0].order.find(:ada))
   for place in 0..6 { expect 70 <= places.count(found => found == place) <= 130 }
 }
+
+test "the cheat skips two turns, and four different honest riders each get out of one" (
+  seed: u32,
+  cheat: Rider,
+) {
+  spells = dealt(seed, cheat)
+  var lucky = 0
+  for rider in Rider.all {
+    skipped = spells.count(spell => spell.order[1] == rider and spell.mishap?.rider == rider)
+    barns = spells.count(spell => spell.order[0] == rider and spell.stretch == :barn)
+    expect spells.count(spell => spell.order[0] == rider) + skipped == 3
+    if rider == cheat {
+      expect skipped == 2 and barns == 1
+    } else {
+      expect skipped + barns <= 1
+      lucky += skipped + barns
+    }
+  }
+
+  expect lucky == 4
+}
+
+test "counting mishaps doesn't find the cheat, since somebody else has as many" (
+  seed: u32,
+  cheat: Rider,
+) {
+  troubled = dealt(seed, cheat).filter_map(spell => spell.mishap?.rider)
+  expect troubled.count(rider => rider == cheat) == 2
+  expect Rider.all.any(other => other != cheat and troubled.count(rider => rider == other) >= 2)
+}
+
+// Whether this is true of between a fifth and four fifths of the rotas in which Ada cheats.
+fn is_no_sign(holds: fn([Spell]) -> Bool) -> Bool {
+  60 <= List.filled_by(300, seed => dealt(u32(seed), :ada)).count(spells => holds(spells)) <= 240
+}
+
+test "the first barn or the first skipped turn may be anyone's, and so may the last" {
+  expect is_no_sign(spells => spells.first_where(spell => spell.stretch == :barn)?.leader() == :ada)
+  expect is_no_sign(
+    spells => spells.first_where(spell => spell.skips_next())?.mishap?.rider == :ada
+  )
+  expect is_no_sign(spells => spells.last_where(spell => spell.skips_next())?.mishap?.rider == :ada)
+}
+
+test "no excuse is the cheat's more often than another" {
+  used = List
+    .filled_by(400, seed => dealt(u32(seed), :ada))
+    .flat_map(spells => spells.filter_map(spell => spell.mishap))
+    .filter(mishap => mishap.rider == :ada)
+
+  for excuse in Excuse.all {
+    expect 70 <= used.count(mishap => mishap.excuse == excuse) <= 130
+  }
+}
