@@ -63,3 +63,47 @@ test "each mishap is seen for eight frames, and its cry hides nobody" {
     }
   }
 }
+
+test "no wheel ever crosses the line at the edge of the road" (seed: u32, cheat: Rider) {
+  (_, frames) = filmed(seed, cheat)
+  for frame in frames {
+    for figure in frame.scene.figures {
+      for x in figure.x - 3..figure.x + 3 {
+        (upper, lower) = frame.scene.edges(x)
+        expect upper.floor_div(16) < figure.y + 1 <= lower.floor_div(16)
+      }
+    }
+  }
+}
+
+test "the road bends twice, and the wind only swings where the road is seen to curve" (
+  seed: u32,
+  cheat: Rider,
+) {
+  (_, frames) = filmed(seed, cheat)
+  expect frames.count(frame => frame.scene.tilt == 0) == 2
+  for at in 1..frames.size {
+    scene = frames[at].scene
+    swing = scene.tilt - frames[at - 1].scene.tilt
+    expect swing.abs() <= 1
+    if swing != 0 { expect scene.edges(0) != scene.edges(road.middle_x) }
+  }
+}
+
+test "the riders are in the rota's order, and only the one with a mishap acts it" (
+  seed: u32,
+  cheat: Rider,
+) {
+  (spells, frames) = filmed(seed, cheat)
+  for frame in frames {
+    expect frame.scene.figures.map(figure => figure.rider) == spells[frame.spell].order
+    mishap = if frame.troubled is some(at) { spells[at].mishap } else { none }
+    for figure in frame.scene.figures {
+      if mishap is some(own) and own.rider == figure.rider {
+        expect figure.pose == own.excuse.pose and figure.pose is :stooping | :flailing
+      } else {
+        expect figure.pose == :easy and figure.cry is none
+      }
+    }
+  }
+}

@@ -82,3 +82,16 @@ test "nobody shelters themselves" (tilt: wind.Tilt) {
   figure = Figure { rider: :ada, x: 40, y: 10 }
   expect not figure.obstacle().shelters(figure.handlebars(), tilt)
 }
+
+test "a rider's wedge is cast by just the cells that they're printed in" {
+  figure = Figure { rider: :ada, x: 40, y: 10 }
+  var block = Plate(20)
+  figure.brand(edit block, 0)
+  solid = figure.obstacle()
+  for y, row in block.rows {
+    for x, cell in row {
+      expect (cell.ink == :vermilion or cell.ground == :vermilion)
+        == (0 <= x - solid.left < solid.width and 0 <= y - solid.top < solid.height)
+    }
+  }
+}

@@ -28,3 +28,16 @@ test "a landmark passes at the riders' speed, standing on its verge" {
   expect road.props(1).map(prop => (prop.left, prop.top)) == [(62, 1), (32, 17)]
   expect road.props(20).map(prop => prop.landmark) == [Landmark.cow]
 }
+
+test "a landmark's shelter arrives before it does" {
+  road = Road {
+    first_tilt: 4,
+    roadside: [Roadside { landmark: :barn, distance: 120, verge: :upper }],
+  }
+
+  for frame in 0..70 {
+    barn = Prop { landmark: :barn, left: 155 - 3 * frame, top: 0 }
+    reaches_page = barn.left + 20 > 0 and barn.left - barn.obstacle().reach < 79
+    if reaches_page { expect road.props(frame) == [barn] }
+  }
+}

@@ -104,3 +104,21 @@ test "in any frame, the road is printed between its edges, with fields on each s
     }
   }
 }
+
+test "in any frame, a rider sweats just when they're in the wind and have no mishap" (
+  seed: u32,
+  at: FrameNumber,
+) {
+  scene = Ride(seed).frames[at].scene
+  picture = scene.draw().print(:plain)
+  for figure in scene.figures {
+    expect picture.contains("°'{figure.rider.title}")
+      == (scene.is_exposed(figure) and figure.cry is none)
+  }
+}
+
+test "a rider with a mishap doesn't sweat, even in the wind" {
+  troubled = Figure { ..ada, pose: each(riders.Pose.stooping, riders.Pose.flailing) }
+  scene = Scene(Road { first_tilt: 4 }, 0, [troubled])
+  expect scene.is_exposed(troubled) and not scene.draw().print(:plain).contains("°")
+}

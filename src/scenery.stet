@@ -123,3 +123,15 @@ test "every landmark fits on a verge, and fills its obstacle from side to side" 
   expect block.print(:plain).trim_end() == landmark.art
   expect landmark.art.lines().any(row => not row.starts_with(" "))
 }
+
+test "a landmark's wedge is cast by the smallest box around what's printed" {
+  prop = Prop { landmark: each(Landmark.all), left: 7, top: 2 }
+  var block = Plate(8)
+  prop.draw(edit block)
+  lines = block.print(:plain).trim_end().lines()
+  inked = lines.filter(line => line != "")
+  solid = prop.obstacle()
+  expect solid.top == lines.size - inked.size and solid.height == inked.size
+  expect solid.left == inked.map(line => line.size - line.trim_start().size).min()
+  expect solid.left + solid.width == inked.map(line => line.char_count()).max()
+}
