@@ -13,6 +13,30 @@ test "a pipe gets no color unless it's asked for" with scenarios {
   })
 }
 
+test "a terminal gets color unless it's turned off" with scenarios {
+  (command, has_color) = each(
+    ("--frame-time 0s", true),
+    ("--frame-time 0s --color off", false),
+    ("NO_COLOR=1 --frame-time 0s", false),
+    ("NO_COLOR=1 --frame-time 0s --color always", true),
+  )
+
+  with_game(() => {
+    game = start_command(command, has_terminal: true)
+    _ = tasks.sleep(1s)
+    expect game.terminal_output().contains("Who skipped their turn?")
+    expect game.terminal_output().contains("\u{1b}[") == has_color
+  })
+}
+
+test "--frame-time sets the pace, even in a pipe" with scenarios {
+  with_game(() => {
+    game = start_command("--frame-time 2s")
+    _ = tasks.sleep(45s)
+    expect game.stdout().contains("frame 3 ") and not game.stdout().contains("frame 4 ")
+  })
+}
+
 test "a bad option is refused" with scenarios {
   with_game(() => {
     expect run_command("--color mauve").exit_code == 2

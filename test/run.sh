@@ -26,3 +26,18 @@ grep -q 'Quite right' long
 code=0
 "$PROGRAM" --ride 4294967296 2> err || code=$?
 test "$code" = 2
+
+# Input that can't be read is an error, and isn't taken for naming nobody.
+code=0
+"$PROGRAM" --ride 7 < . > unread 2> err || code=$?
+test "$code" = 1
+grep -q 'standard input' err
+test "$(grep -c 'It was' unread)" = 0
+
+# So is output that can't be written.
+if [ -w /dev/full ]; then
+  code=0
+  "$PROGRAM" --ride 7 < /dev/null > /dev/full 2> err || code=$?
+  test "$code" = 1
+  grep -q 'standard output' err
+fi
