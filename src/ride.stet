@@ -46,12 +46,23 @@ fn is_fair(frames: [Frame], cheat: Rider) -> Bool {
   })
 }
 
+// The claims on Ride are worded with these two counts, so each has to say what it counts.
 pub fn frames_in_wind(frames: [Frame], rider: Rider) -> Int {
+  claim result == frames.count(frame => {
+    any figure in frame.scene.figures { figure.rider == rider and frame.scene.is_exposed(figure) }
+  })
+
   frames.count(frame => {
     frame.scene.figures.any(figure => figure.rider == rider and frame.scene.is_exposed(figure))
   })
 }
 
 pub fn frames_leading_in_wind(frames: [Frame], rider: Rider) -> Int {
+  claim result == frames.count(frame => {
+    frame.scene.figures.first() is some(first)
+      and first.rider == rider
+      and frame.scene.is_exposed(first)
+  })
+
   frames.count(frame => frame.leader().rider == rider and frame.scene.is_exposed(frame.leader()))
 }

@@ -37,6 +37,11 @@ fn Scene.obstacles(self) -> List<Obstacle> {
 }
 
 pub fn Scene.is_exposed(self, figure: Figure) -> Bool {
+  // Any rider or landmark in the scene can shelter them, and nothing else can.
+  claim result
+    == not (@figures.any(other => other.obstacle().shelters(figure.handlebars(), @tilt))
+      or @props.any(prop => prop.obstacle().shelters(figure.handlebars(), @tilt)))
+
   not wind.is_sheltered(figure.handlebars(), @obstacles(), @tilt)
 }
 

@@ -28,7 +28,14 @@ pub fn Obstacle.shelters(self, point: Point, tilt: Tilt) -> Bool {
   claim if tilt >= 0 and point.y < @top * ticks_per_row { not result }
   claim if tilt <= 0 and point.y >= (@top + @height) * ticks_per_row { not result }
 
+  // There is shelter: straight downwind of the obstacle's middle, for half of its reach at least.
+  claim if @width >= 2 and is_behind_middle(self, point, tilt) { result }
+
   for steps in max(1, @left - point.x)..min(@reach, @left + @width - point.x) {
+    invariant if @width >= 2 and is_behind_middle(self, point, tilt) {
+      steps <= @left + @width / 2 - point.x
+    }
+
     if @is_in_core(Point { x: point.x + steps, y: point.y - steps * tilt }, steps) { return true }
   }
 
@@ -39,6 +46,7 @@ pub fn Obstacle.shelters(self, point: Point, tilt: Tilt) -> Bool {
 // columns shrinks toward its middle as `steps` grows.
 fn Obstacle.is_in_core(self, point: Point, steps: Int) -> Bool {
   claim if result and steps > 0 { covers(self, point.x, point.y) }
+  claim if @width >= 2 and is_middle(self, point.x, point.y) and 0 <= 2 * steps <= @reach { result }
 
   // These are doubled, since the middle may fall between two cells.
   across = (2 * (point.x - @left) + 1 - @width).abs()
@@ -52,6 +60,16 @@ spec fn covers(obstacle: Obstacle, x: Int, y: Int) -> Bool {
     and obstacle.top * ticks_per_row <= y < (obstacle.top + obstacle.height) * ticks_per_row
 }
 
+spec fn is_middle(obstacle: Obstacle, x: Int, y: Int) -> Bool {
+  x == obstacle.left + obstacle.width / 2
+    and 2 * y == (2 * obstacle.top + obstacle.height) * ticks_per_row
+}
+
+spec fn is_behind_middle(obstacle: Obstacle, point: Point, tilt: Tilt) -> Bool {
+  steps = obstacle.left + obstacle.width / 2 - point.x
+  1 <= steps <= obstacle.reach / 2 and is_middle(obstacle, point.x + steps, point.y - steps * tilt)
+}
+
 pub fn is_sheltered(point: Point, obstacles: [Obstacle], tilt: Tilt) -> Bool {
   // With nothing upwind of it, a point is in the wind.
   claim if result {
@@ -59,6 +77,9 @@ pub fn is_sheltered(point: Point, obstacles: [Obstacle], tilt: Tilt) -> Bool {
       any steps in 1..obstacle.reach { covers(obstacle, point.x + steps, point.y - steps * tilt) }
     }
   }
+
+  // Every obstacle's wedge counts, and nothing else does.
+  claim result == any obstacle in obstacles { obstacle.shelters(point, tilt) }
 
   obstacles.any(obstacle => obstacle.shelters(point, tilt))
 }
