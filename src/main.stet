@@ -52,6 +52,25 @@ fn hear_accusation(press: Press) -> Rider? {
 }
 
 fn play(press: Press, seed: u32) {
+  // There's one ride, and it's the one with this number. Both viewings show all of it.
+  claim Ride.new.calls.size <= 1
+  claim before Ride.new(number) { number == seed }
+  claim before show.first_viewing(spells, frames) {
+    last Ride.new returned dealt and spells == dealt.spells and frames == dealt.frames
+  }
+
+  claim before show.replay(outing) { last Ride.new returned dealt and outing == dealt }
+  claim before hear_accusation(_) { show.first_viewing returned _ }
+  claim if succeeds { show.verdict called and show.replay called }
+
+  // The player is told that they're right just when they named that ride's cheat.
+  claim before show.verdict(outing, judged) {
+    last Ride.new returned dealt
+      and outing == dealt
+      and last hear_accusation returned accused
+      and (judged is :caught) == (accused == dealt.cheat)
+  }
+
   ride = Ride(seed)
   press.print([show.title(seed)])
   press.print(show.first_viewing(ride.spells, ride.frames))
