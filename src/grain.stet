@@ -34,6 +34,8 @@ const gouges: List<Gouge> = [
 
 // Inks the wind over each cell's ground, wherever no obstacle gives shelter.
 pub fn cut(edit block: Plate, tilt: Tilt, frame: Int, obstacles: [Obstacle]) {
+  claim block.adds_no(:vermilion, old block)
+
   for row in 0..block.rows.size {
     for x in 0..plate.width {
       gouge = nearest_gouge(inked_slices(x, row, tilt, frame, obstacles))

@@ -5,11 +5,22 @@ import io
 import tasks
 import terminal
 import ./accusation
+import ./captions
 import ./finish
 import ./revenge
 import ./ride { Ride }
-import ./riders { Rider }
+import ./riders { Figure, Rider }
 import ./show { Sheet }
+
+// Until the player has answered, no sheet has any vermilion, and nothing that's told who the cheat
+// is gets laid out. Sheets are all that the game prints.
+claim before Press.print(_, sheets) {
+  hear_accusation returned _ or every sheet in sheets { sheet.has_no_vermilion() }
+}
+
+claim before show.verdict(_, _) { hear_accusation returned _ }
+claim before captions.hindsight(_, _, _) { hear_accusation returned _ }
+claim before Figure.brand(_, _, _) { hear_accusation returned _ }
 
 // Six cyclists take turns in the wind. Watch for a minute, and name the one who doesn't.
 data Options {
@@ -52,6 +63,8 @@ fn hear_accusation(press: Press) -> Rider? {
 }
 
 fn play(press: Press, seed: u32) {
+  claim never uses Stdout except [Press.print]
+
   // There's one ride, and it's the one with this number. Both viewings show all of it.
   claim Ride.new.calls.size <= 1
   claim before Ride.new(number) { number == seed }

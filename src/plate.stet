@@ -11,7 +11,25 @@ pub fn Cell.new(glyph: Char, ink: Ink, ground: Ink = :paper) -> Cell {
   Cell { glyph, plain: glyph, ink, ground }
 }
 
+// Whether any of this ink can be seen in the cell.
+pub spec fn Cell.shows(self, ink: Ink) -> Bool { @ground == ink or (@ink == ink and @glyph != ' ') }
+
 pub type Plate { pub readonly rows: List<[Cell; width]> }
+
+pub spec fn Plate.lacks(self, ink: Ink) -> Bool {
+  every y in 0..@rows.size {
+    every x in 0..width { not @rows[y][x].shows(ink) }
+  }
+}
+
+// Whether this is the earlier plate, with the ink in no new place.
+pub spec fn Plate.adds_no(self, ink: Ink, earlier: Plate) -> Bool {
+  @rows.size == earlier.rows.size and every y in 0..@rows.size {
+    every x in 0..width {
+      if @rows[y][x].shows(ink) { earlier.rows[y][x].shows(ink) }
+    }
+  }
+}
 
 // Returns a plate of bare paper.
 pub fn Plate.new(height: Size) -> Plate {
@@ -24,17 +42,31 @@ pub fn Plate.put(edit self, x: Int, y: Int, cell: Cell) {
 }
 
 pub fn Plate.write(edit self, x: Int, y: Int, text: Str, ink: Ink, ground: Ink = :paper) {
+  claim every other: Ink {
+    if other != ink and other != ground { @adds_no(other, old self) }
+  }
+
   for offset, glyph in text.char_list() { @put(x + offset, y, Cell(glyph, ink, ground)) }
 }
 
 // Adds a line of words at the bottom, inside a margin of one column.
 pub fn Plate.add_line(edit self, text: Str, ink: Ink = :black, ground: Ink = :paper) {
+  claim every other: Ink {
+    if other != ink and other != ground and (old self).lacks(other) { @lacks(other) }
+  }
+
   if text.char_count() > width - 2 { panic("a caption is too long for the page") }
   @rows.push([Cell(' ', ink, ground); width])
   @write(1, @rows.size - 1, text, ink, ground)
 }
 
-pub fn Plate.add_plate(edit self, below: Plate) { @rows.extend(below.rows) }
+pub fn Plate.add_plate(edit self, below: Plate) {
+  claim every ink: Ink {
+    if (old self).lacks(ink) and below.lacks(ink) { @lacks(ink) }
+  }
+
+  @rows.extend(below.rows)
+}
 
 pub fn Plate.print(self, support: ColorSupport) -> Text {
   var text = ""

@@ -41,6 +41,8 @@ pub fn Figure.handlebars(self) -> Point {
 }
 
 pub fn Figure.draw(self, edit block: Plate, frame: Int) {
+  claim block.adds_no(:vermilion, old block)
+
   @stamp(edit block, frame, :black, @rider.lettering, @rider.jersey)
 }
 

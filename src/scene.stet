@@ -46,6 +46,8 @@ pub fn Scene.is_exposed(self, figure: Figure) -> Bool {
 }
 
 pub fn Scene.draw(self) -> Plate {
+  claim result.lacks(:vermilion)
+
   var block = Plate(height)
   @draw_fields(edit block)
   grain.cut(edit block, @tilt, @frame, @obstacles())
@@ -71,6 +73,8 @@ pub fn Scene.edges(self, x: Int) -> (Int, Int) {
 }
 
 fn Scene.draw_fields(self, edit block: Plate) {
+  claim block.adds_no(:vermilion, old block)
+
   for x in 0..plate.width {
     (upper, lower) = @edges(x)
     for y in 0..height {
@@ -83,6 +87,8 @@ fn Scene.draw_fields(self, edit block: Plate) {
 
 // In color, the fields show where the road is. Without it, the road needs lines along its edges.
 fn Scene.draw_edges(self, edit block: Plate) {
+  claim block.adds_no(:vermilion, old block)
+
   for x in 0..plate.width {
     (upper, lower) = @edges(x)
     for edge in [upper, lower] {
@@ -94,6 +100,8 @@ fn Scene.draw_edges(self, edit block: Plate) {
 
 // The finish is always on a straight.
 fn draw_finish_line(edit block: Plate, x: Int) {
+  claim block.adds_no(:vermilion, old block)
+
   for y in road.middle_y - road.half_width + 1..road.middle_y + road.half_width {
     block.write(x, y, "▀▄▀", :black)
   }

@@ -97,6 +97,7 @@ pub fn Landmark.height(self) -> Int { @art.lines().size }
 
 // A landmark at a place on the page.
 pub data Prop { landmark: Landmark, left: Int, top: Int, ground: Ink = :field }
+  where ground is :field | :paper
 
 pub fn Prop.obstacle(self) -> Obstacle {
   Obstacle {
@@ -110,6 +111,8 @@ pub fn Prop.obstacle(self) -> Obstacle {
 
 // The wind shows through on either side of each row of the art, but not inside it.
 pub fn Prop.draw(self, edit block: Plate) {
+  claim block.adds_no(:vermilion, old block)
+
   for y, row in @landmark.art.lines() {
     inked = row.trim_start()
     block.write(@left + row.size - inked.size, @top + y, inked, @landmark.ink, @ground)

@@ -13,8 +13,12 @@ import ./wind { Obstacle }
 // `beats` is how many frames' time the sheet is left to be looked at.
 pub data Sheet { block: Plate, beats: Int = 1 }
 
+pub spec fn Sheet.has_no_vermilion(self) -> Bool { @block.lacks(:vermilion) }
+
 // Every frame is the same height, so that each takes the last one's place as the terminal scrolls.
 pub fn framed(heading: Str, picture: Plate) -> Plate {
+  claim if picture.lacks(:vermilion) { result.lacks(:vermilion) }
+
   var block = Plate(0)
   block.add_line(heading, :paper, :black)
   block.add_plate(picture)
@@ -22,11 +26,15 @@ pub fn framed(heading: Str, picture: Plate) -> Plate {
 }
 
 pub fn title(seed: u32) -> Sheet {
+  claim result.has_no_vermilion()
+
   name = "W H O   S K I P P E D   T H E I R   T U R N"
   sign = Obstacle { left: 28, top: 2, width: name.size + 4, height: 3, reach: 40 }
   var picture = Plate(11)
   grain.cut(edit picture, wind.full_tilt, 0, [sign])
   for y, words in ["", "  {name}", ""] {
+    invariant picture.lacks(:vermilion)
+
     picture.write(sign.left, sign.top + y, words.pad_end(sign.width), :paper, :black)
   }
 
@@ -43,6 +51,8 @@ pub fn title(seed: u32) -> Sheet {
 
 // The six riders side by side, each above the name of their color.
 fn lineup() -> Plate {
+  claim result.lacks(:vermilion)
+
   var block = Plate(6)
   for place, rider in Rider.all {
     x = 10 + 12 * place
@@ -55,6 +65,8 @@ fn lineup() -> Plate {
 
 // This isn't told who the cheat is, so it can't print them any differently.
 pub fn first_viewing(spells: [Spell], frames: [Frame]) -> List<Sheet> {
+  claim every sheet in result { sheet.has_no_vermilion() }
+
   frames.map(frame => {
     (front, mishap) = captions.commentary(spells, frame)
     var block = framed(heading("The ride", frame, frames.size), frame.scene.draw())
@@ -65,12 +77,16 @@ pub fn first_viewing(spells: [Spell], frames: [Frame]) -> List<Sheet> {
 }
 
 pub fn question() -> Sheet {
+  claim result.has_no_vermilion()
+
   var block = framed("One kilometer to go", lineup())
   block.add_line("Who skipped their turn? Type a name or a color.")
   Sheet { block, beats: 0 }
 }
 
 pub fn question_again() -> Sheet {
+  claim result.has_no_vermilion()
+
   var block = Plate(0)
   block.add_line("Name just one of {Rider.all.map(rider => rider.title).join(", ")}.")
   Sheet { block, beats: 0 }
