@@ -32,9 +32,24 @@ const gouges: List<Gouge> = [
   Gouge { inked: 0b0000_0001, glyph: '▇', plain: '▔', is_reversed: true },
 ]
 
+// Whether the cell is in shelter from top to bottom.
+pub spec fn is_cell_sheltered(x: Int, row: Int, obstacles: [Obstacle], tilt: Tilt) -> Bool {
+  every y in row * wind.ticks_per_row..(row + 1) * wind.ticks_per_row {
+    wind.is_sheltered(Point { x, y }, obstacles, tilt)
+  }
+}
+
 // Inks the wind over each cell's ground, wherever no obstacle gives shelter.
 pub fn cut(edit block: Plate, tilt: Tilt, frame: Int, obstacles: [Obstacle]) {
   claim block.adds_no(:vermilion, old block)
+  claim every row in 0..block.rows.size {
+    every x in 0..plate.width {
+      if is_cell_sheltered(x, row, obstacles, tilt)
+          and not (old block).rows[row][x].shows(:indigo) {
+        not block.rows[row][x].shows(:indigo)
+      }
+    }
+  }
 
   for row in 0..block.rows.size {
     for x in 0..plate.width {
@@ -45,6 +60,8 @@ pub fn cut(edit block: Plate, tilt: Tilt, frame: Int, obstacles: [Obstacle]) {
 }
 
 fn inked_slices(x: Int, row: Int, tilt: Tilt, frame: Int, obstacles: [Obstacle]) -> u8 {
+  claim if is_cell_sheltered(x, row, obstacles, tilt) { result == 0 }
+
   var inked: u8 = 0
   for slice in 0..slices {
     point = Point { x, y: row * wind.ticks_per_row + 2 * slice + 1 }

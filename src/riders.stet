@@ -41,7 +41,7 @@ pub fn Figure.handlebars(self) -> Point {
 }
 
 pub fn Figure.draw(self, edit block: Plate, frame: Int) {
-  claim block.adds_no(:vermilion, old block)
+  claim block.adds_no(:vermilion, old block) and block.adds_no(:indigo, old block)
 
   @stamp(edit block, frame, :black, @rider.lettering, @rider.jersey)
 }

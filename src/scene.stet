@@ -48,6 +48,13 @@ pub fn Scene.is_exposed(self, figure: Figure) -> Bool {
 pub fn Scene.draw(self) -> Plate {
   claim result.lacks(:vermilion)
 
+  // No wind is printed in a cell where `is_exposed` would find shelter.
+  claim every y in 0..result.rows.size {
+    every x in 0..plate.width {
+      if grain.is_cell_sheltered(x, y, @obstacles(), @tilt) { not result.rows[y][x].shows(:indigo) }
+    }
+  }
+
   var block = Plate(height)
   @draw_fields(edit block)
   grain.cut(edit block, @tilt, @frame, @obstacles())
@@ -73,7 +80,7 @@ pub fn Scene.edges(self, x: Int) -> (Int, Int) {
 }
 
 fn Scene.draw_fields(self, edit block: Plate) {
-  claim block.adds_no(:vermilion, old block)
+  claim block.adds_no(:vermilion, old block) and block.adds_no(:indigo, old block)
 
   for x in 0..plate.width {
     (upper, lower) = @edges(x)
@@ -87,7 +94,7 @@ fn Scene.draw_fields(self, edit block: Plate) {
 
 // In color, the fields show where the road is. Without it, the road needs lines along its edges.
 fn Scene.draw_edges(self, edit block: Plate) {
-  claim block.adds_no(:vermilion, old block)
+  claim block.adds_no(:vermilion, old block) and block.adds_no(:indigo, old block)
 
   for x in 0..plate.width {
     (upper, lower) = @edges(x)
@@ -100,7 +107,7 @@ fn Scene.draw_edges(self, edit block: Plate) {
 
 // The finish is always on a straight.
 fn draw_finish_line(edit block: Plate, x: Int) {
-  claim block.adds_no(:vermilion, old block)
+  claim block.adds_no(:vermilion, old block) and block.adds_no(:indigo, old block)
 
   for y in road.middle_y - road.half_width + 1..road.middle_y + road.half_width {
     block.write(x, y, "▀▄▀", :black)

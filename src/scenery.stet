@@ -111,7 +111,7 @@ pub fn Prop.obstacle(self) -> Obstacle {
 
 // The wind shows through on either side of each row of the art, but not inside it.
 pub fn Prop.draw(self, edit block: Plate) {
-  claim block.adds_no(:vermilion, old block)
+  claim block.adds_no(:vermilion, old block) and block.adds_no(:indigo, old block)
 
   for y, row in @landmark.art.lines() {
     inked = row.trim_start()
