@@ -31,6 +31,15 @@ pub spec fn Plate.adds_no(self, ink: Ink, earlier: Plate) -> Bool {
   }
 }
 
+// Whether this is the earlier plate, apart from cells that now have this ink or are on it.
+pub spec fn Plate.differs_only_in(self, ink: Ink, earlier: Plate) -> Bool {
+  @rows.size == earlier.rows.size and every y in 0..@rows.size {
+    every x in 0..width {
+      @rows[y][x] == earlier.rows[y][x] or @rows[y][x].ink == ink or @rows[y][x].ground == ink
+    }
+  }
+}
+
 // Returns a plate of bare paper.
 pub fn Plate.new(height: Size) -> Plate {
   Plate { rows: List.filled(height, [Cell(' ', :black); width]) }
@@ -45,6 +54,8 @@ pub fn Plate.write(edit self, x: Int, y: Int, text: Str, ink: Ink, ground: Ink =
   claim every other: Ink {
     if other != ink and other != ground { @adds_no(other, old self) }
   }
+
+  claim @differs_only_in(ink, old self) and @differs_only_in(ground, old self)
 
   for offset, glyph in text.char_list() { @put(x + offset, y, Cell(glyph, ink, ground)) }
 }

@@ -48,6 +48,8 @@ pub fn Figure.draw(self, edit block: Plate, frame: Int) {
 
 // Prints the rider again in vermilion. Where there's no color, their wheels are filled in.
 pub fn Figure.brand(self, edit block: Plate, frame: Int) {
+  claim block.differs_only_in(:vermilion, old block)
+
   @stamp(edit block, frame, :vermilion, :paper, :vermilion)
   for hub in [@x - 2, @x + 1] {
     block.put(hub, @y + 1, Cell { ..Cell('_', :vermilion), plain: '#' })

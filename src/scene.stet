@@ -68,6 +68,8 @@ pub fn Scene.draw(self) -> Plate {
 
 // The same picture, overprinted with one rider in vermilion.
 pub fn Scene.draw_exposing(self, culprit: Rider) -> Plate {
+  claim result.differs_only_in(:vermilion, @draw())
+
   var block = @draw()
   @as_seen(@figure(culprit)).brand(edit block, @frame)
   block
