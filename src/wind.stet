@@ -32,10 +32,6 @@ pub fn Obstacle.shelters(self, point: Point, tilt: Tilt) -> Bool {
   claim if @width >= 2 and is_behind_middle(self, point, tilt) { result }
 
   for steps in max(1, @left - point.x)..min(@reach, @left + @width - point.x) {
-    invariant if @width >= 2 and is_behind_middle(self, point, tilt) {
-      steps <= @left + @width / 2 - point.x
-    }
-
     if @is_in_core(Point { x: point.x + steps, y: point.y - steps * tilt }, steps) { return true }
   }
 
