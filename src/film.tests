@@ -107,3 +107,25 @@ test "the riders are in the rota's order, and only the one with a mishap acts it
     }
   }
 }
+
+test "landmarks keep to the verges, even in a bend" (seed: u32, cheat: Rider) {
+  (_, frames) = filmed(seed, cheat)
+  for frame in frames {
+    for prop in frame.scene.props {
+      middle = prop.left + prop.landmark.width() / 2
+      if not (0 <= middle < 80) { continue }
+      (upper, lower) = frame.scene.edges(middle)
+      foot = prop.top + prop.landmark.height() - 1
+      expect (foot - upper.floor_div(16)).abs() <= 1 or (foot - 3 - lower.floor_div(16)).abs() <= 1
+    }
+  }
+}
+
+test "what a rider loses blows away downwind" (seed: u32, cheat: Rider) {
+  (_, frames) = filmed(seed, cheat)
+  for at in 1..frames.size {
+    if frames[at].troubled != frames[at - 1].troubled { continue }
+    (some(was), some(now)) = (frames[at - 1].scene.litter, frames[at].scene.litter) else continue
+    expect now.x < was.x and 16 * (now.y - was.y) == (was.x - now.x) * frames[at].scene.tilt
+  }
+}

@@ -16,3 +16,12 @@ test "the cheat takes the wind for the whole last kilometer, and is the last ove
     expect (figure.x > finish_x) == (figure.rider != outing.cheat)
   }
 }
+
+test "the five are struck by an excuse that the cheat used" (seed: u32) {
+  outing = Ride(seed)
+  used = outing.frames.filter_map(frame => frame.scene.figure(outing.cheat).cry)
+  copied = last_kilometer(outing)
+    .flat_map(panel => panel.scene.figures[1..].filter_map(figure => figure.cry))
+
+  expect copied.size > 0 and copied.all(cry => used.has(cry))
+}

@@ -53,3 +53,7 @@ test "the strokes run with the wind and not across it" {
   expect with_wind > inked * 9 / 10
   expect across_wind < inked / 2
 }
+
+test "without color, a stroke is still printed wherever there's one" {
+  expect gouges.all(gouge => (gouge.plain == ' ') == (gouge.inked == 0))
+}

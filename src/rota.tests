@@ -101,3 +101,10 @@ test "no excuse is the cheat's more often than another" {
     expect 70 <= used.count(mishap => mishap.excuse == excuse) <= 130
   }
 }
+
+test "a barn is never followed at once by a bend or by the other barn" (seed: u32, cheat: Rider) {
+  spells = dealt(seed, cheat)
+  for at in 1..spells.size {
+    if spells[at].stretch != :open { expect spells[at - 1].stretch != :barn }
+  }
+}

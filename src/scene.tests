@@ -122,3 +122,25 @@ test "a rider with a mishap doesn't sweat, even in the wind" {
   scene = Scene(Road { first_tilt: 4 }, 0, [troubled])
   expect scene.is_exposed(troubled) and not scene.draw().print(:plain).contains("°")
 }
+
+test "whatever casts a wedge is printed, and so are the litter and the finish line" {
+  landmark = each(scenery.Landmark.all)
+  scene = Scene {
+    ..Scene(Road { first_tilt: 4 }, 0, []),
+    props: [Prop { landmark, left: 20, top: 0 }],
+    litter: Litter { x: 40, y: 12, art: "zzz" },
+    finish_x: 60,
+  }
+
+  rows = scene.draw().rows
+  for y, art in landmark.art.lines() {
+    for x, glyph in art.char_list() {
+      if glyph != ' ' { expect rows[y][20 + x].glyph == glyph }
+    }
+  }
+
+  expect rows[12][40..43].all(cell => cell.glyph == 'z')
+  for y in 4..17 {
+    expect rows[y][60..63].map(cell => cell.glyph) == ['▀', '▄', '▀']
+  }
+}

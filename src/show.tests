@@ -69,3 +69,8 @@ test "every verdict names the cheat, and only one says that you're right" {
   expect words.contains("right") == (judged == :caught)
   expect words.contains("Wrong") == (judged is :wronged(_))
 }
+
+test "the title's sign casts a wedge down the wind" {
+  rows = title(7).block.rows
+  expect rows[8][26..46].all(cell => cell.glyph == ' ')
+}
