@@ -49,3 +49,15 @@ test "no two inks look alike on any color terminal" {
   support = each(ColorSupport.ansi16, ColorSupport.ansi256, ColorSupport.true_color)
   expect Set.of(Ink.all.map(ink => select(ink, :paper, support))).size == Ink.all.size
 }
+
+test "only vermilion is red, on any color terminal" {
+  ink = each(Ink.all)
+  (red, green, blue) = ink.rgb
+  expect (red >= 150 and green < 110 and blue < 110) == (ink == :vermilion)
+  expect (ink.basic is 1 | 9) == (ink == :vermilion)
+
+  // From 16 on, an index has six levels each of red, green and blue, and from 232 it's a gray.
+  levels = Int(ink.indexed) - 16
+  expect levels >= 0
+  expect (3 <= levels / 36 < 6 and levels / 6 % 6 < 2 and levels % 6 < 2) == (ink == :vermilion)
+}

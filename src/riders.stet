@@ -99,3 +99,10 @@ test "a rider's wedge is cast by just the cells that they're printed in" {
     }
   }
 }
+
+test "each jersey is the color that it's called, and can be read" {
+  rider = each(Rider.all)
+  expect rider.color == if rider.jersey == :sky { "blue" } else { rider.jersey.name }
+  expect rider.lettering != rider.jersey
+  expect Rider.all.count(other => other.jersey == rider.jersey) == 1
+}

@@ -74,3 +74,17 @@ test "the title's sign casts a wedge down the wind" {
   rows = title(7).block.rows
   expect rows[8][26..46].all(cell => cell.glyph == ' ')
 }
+
+test "the question shows each rider in their jersey, above a color that accuses them" {
+  rider = each(Rider.all)
+  block = question().block
+  lines = block.print(:plain).lines()
+  x = lines[2].cut_text(rider.title).0.char_count()
+  expect block.rows[2][x].ground == rider.jersey
+  expect accusation.read(lines[5][x - 3..min(x + 6, lines[5].size)]) == rider
+}
+
+test "the reckoning has only the cheat in vermilion" {
+  rows = reckoning(Ride(u32(each(0..4)))).block.rows[2..8]
+  expect rows.map(row => row[1].ground == :vermilion) == [false, false, false, false, false, true]
+}
