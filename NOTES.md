@@ -4,6 +4,9 @@
 - SPEC.md says both that the cheat avoids "ever facing the wind" and that they take "the least wind".
   Here the cheat never faces it at the front, but can catch a little while drifting to the back or
   in a bend, as everyone does.
+- Does the count of mishaps give too much away? The cheat always has exactly two. Some honest rider
+  always has two or more, but in about one ride in five nobody else has exactly two. That only helps
+  a player who knows the rule, and changing it would change what every ride's number shows.
 
 ## What must always hold
 1. Shelter falls downwind of whatever casts it, and never anywhere else.

@@ -12,12 +12,12 @@ import ./ride { Ride }
 import ./riders { Figure, Rider }
 import ./show { Sheet }
 
-// Until the player has answered, no sheet has any vermilion, and nothing that's told who the cheat
-// is gets laid out. Sheets are all that the game prints.
+// Until the player has answered, or the input has ended, no sheet has any vermilion.
 claim before Press.print(_, sheets) {
   hear_accusation returned _ or every sheet in sheets { sheet.has_no_vermilion() }
 }
 
+// Nor is there a verdict, a dodge's caption or a branded rider, which would tell without color.
 claim before show.verdict(_, _) { hear_accusation returned _ }
 claim before captions.hindsight(_, _, _) { hear_accusation returned _ }
 claim before Figure.brand(_, _, _) { hear_accusation returned _ }
@@ -63,9 +63,10 @@ fn hear_accusation(press: Press) -> Rider? {
 }
 
 fn play(press: Press, seed: u32) {
+  // The game prints nothing but sheets.
   claim never uses Stdout except [Press.print]
 
-  // There's one ride, and it's the one with this number. Both viewings show all of it.
+  // There's one ride, and it's the one with this number. Both viewings are laid out from it.
   claim Ride.new.calls.size <= 1
   claim before Ride.new(number) { number == seed }
   claim before show.first_viewing(spells, frames) {
@@ -76,7 +77,7 @@ fn play(press: Press, seed: u32) {
   claim before hear_accusation(_) { show.first_viewing returned _ }
   claim if succeeds { show.verdict called and show.replay called }
 
-  // The player is told that they're right just when they named that ride's cheat.
+  // The verdict is laid out as right just when the player accused that ride's cheat.
   claim before show.verdict(outing, judged) {
     last Ride.new returned dealt
       and outing == dealt
