@@ -29,6 +29,13 @@ test "a cursor key isn't an initial" {
   expect read("{key} eli") == :eli
 }
 
+test "a cursor key doesn't swallow the name that's typed after it" {
+  (up, left) = ("\u{1b}[A", "\u{1b}[D")
+  expect read("Ada{left}{left}{left}Eli") == none
+  expect read("{up}Ada or Bas") == none
+  expect read("{up}Eli") == :eli
+}
+
 test "an initial has to stand alone" { expect read(each("a1", "1 a 2", "b 4", "e e")) == none }
 
 type Word = name(Rider) | color(Rider) | other
