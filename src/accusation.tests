@@ -40,19 +40,63 @@ test "an initial has to stand alone" { expect read(each("a1", "1 a 2", "b 4", "e
 
 type Word = name(Rider) | color(Rider) | other
 
+fn spelled(word: Word, other: Str) -> Text {
+  match word {
+    :name(rider) => rider.title
+    :color(rider) => rider.color
+    :other => other
+  }
+}
+
 test "a line accuses a rider just when it names them and nobody else" (words: List<Word>) {
   gap = each(" ", ", ", "/", "… ", "’s ")
-  line = words.map(word => match word {
-    :name(rider) => "{rider.title}"
-    :color(rider) => "{rider.color}"
-    :other => "perhaps"
-  })
-
+  line = words.map(word => spelled(word, other: "perhaps"))
   for rider in Rider.all {
     mentions = words.count(word => word == :name(rider) or word == :color(rider))
     expect (read(line.join(gap)) == rider)
       == (mentions > 0 and mentions == words.count(word => word != :other))
   }
+}
+
+// What each key sends after its escape. Terminals differ, and so do Ctrl and Alt with an arrow.
+table Keystroke | code: Str {
+  up            | "[A"
+  down          | "[B"
+  right         | "[C"
+  left          | "[D"
+  end           | "[F"
+  home          | "OH"
+  other_right   | "OC"
+  ctrl_left     | "[1;5D"
+  alt_left      | "b"
+  alt_right     | "f"
+  page_up       | "[5~"
+  console_f1    | "[[A"
+}
+
+fn pressed(keys: [Keystroke]) -> Text { keys.map(key => "\u{1b}{key.code}").join("") }
+
+// "Or" would make Cor out of the right arrow's C.
+test "keys pressed before or after any word don't change who is accused" (
+  typed: List<(List<Keystroke>, Word, List<Keystroke>)>,
+) {
+  var plain = "", with_keys = ""
+  for (before, word, after) in typed {
+    text = spelled(word, other: "or")
+    plain.add("{text} ")
+    with_keys.add("{pressed(before)}{text}{pressed(after)} ")
+  }
+
+  expect read(with_keys) == read(plain)
+}
+
+test "any key, even Escape itself, keeps two names apart and accuses nobody alone" {
+  key = "\u{1b}{each(Keystroke.all.map(key => "{key.code}") + [""])}"
+  rider = each(Rider.all)
+  name = each("{rider.title}", "{rider.name}", "{rider.color}")
+  expect read(key) == none
+  expect read("{key}{name}") == rider
+  expect (read("Dot{key}{name}") is none) == (rider != :dot)
 }
 
 test "no line can crash the reader" (line: List<u8>) { _ = read(line) }
