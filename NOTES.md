@@ -28,7 +28,7 @@
 - The first viewing and the replay both stop a kilometer from the finish, since the revenge would
   give the cheat away. The ride's number picks one of three revenges.
 - An accusation is any line that names exactly one rider, by name or color, or that is just an
-  initial. Any punctuation may surround it, and a cursor key is no initial. Any other line is asked
-  for again. If the input ends, the replay runs with nobody accused.
+  initial. Any punctuation may surround it. A cursor key ends a word, and is no initial. Any other
+  line is asked for again. If the input ends, the replay runs with nobody accused.
 - The exit code is 0 whether you're right or wrong, 2 for a bad option, 1 if input or output fails,
   and 141, with no message, if the output's reader goes away.

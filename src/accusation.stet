@@ -4,11 +4,12 @@ import ./riders { Rider }
 
 // Returns the one rider whom the line names, by name, jersey color or a lone initial.
 pub fn read(line: [u8]) -> Rider? {
-  lower = line.utf8_lossy().lower_ascii()
-  letters = only_letters(lower)
+  typed = line.utf8_lossy()
+  letters = only_letters(without_keys(typed).lower_ascii())
   words = letters.words().list()
 
   // This keeps control characters, or the up arrow's ESC [ A would be Ada's initial.
+  lower = typed.lower_ascii()
   bare = unicode.trim_where(lower, c => c.is_space() or unicode.is_punctuation_or_symbol(c))
   named = Rider.all.filter(rider => {
     words.has(rider.name) or words.has(rider.color) or bare == rider.name[..1]
@@ -16,6 +17,34 @@ pub fn read(line: [u8]) -> Rider? {
 
   [accused] = named else return none
   accused
+}
+
+// Returns the text with a space in place of each cursor key. A key arrives as an escape and a code,
+// whose last letter would run into the next word.
+fn without_keys(text: Str) -> Text {
+  pieces = text.split('\u{1b}').list()
+  var rest: Text = pieces[0]
+  for piece in pieces[1..] { rest.add(" {piece[key_code_size(piece)..]}") }
+  rest
+}
+
+const key_parameters = ascii_set("[;0123456789")
+
+// How many of the bytes that follow an escape were sent by the same key.
+fn key_code_size(piece: Str) -> Int {
+  match piece.bytes {
+    ['[' | 'O', ..] => {
+      end = piece.bytes.skip(1, key_parameters)
+      if piece.get(end) is some('A'..='Z') { end + 1 } else { end }
+    }
+    // Alt with an arrow sends one of these letters, but so does Escape and then a name.
+    ['b' | 'f', ..] if not starts_with_rider(piece) => 1
+    else => 0
+  }
+}
+
+fn starts_with_rider(text: Str) -> Bool {
+  Rider.all.any(rider => text.starts_with(rider.name) or text.starts_with(rider.color))
 }
 
 // Returns the text with a space in place of all that isn't a letter.
