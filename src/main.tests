@@ -179,6 +179,19 @@ fn mishap_on(page: Page) -> (Rider, Excuse)? {
   (seen.rider, excuse)
 }
 
+test "a player who only counts the mishaps is left with more than one suspect" with scenarios {
+  with_game(() => {
+    var mishaps = List<(Rider, Excuse)>()
+    for page in spectator.pages(printed(1), "The ride") {
+      if mishap_on(page) is some(mishap) { _ = mishaps.push_unique(mishap) }
+    }
+
+    // Any replay shows that a cheat has two.
+    suspects = Rider.all.filter(rider => mishaps.count(mishap => mishap.0 == rider) == 2)
+    expect suspects.size > 1
+  })
+}
+
 test "the first viewing's words say who leads and what has gone wrong, and no more" with scenarios {
   seed = each_ride()
   with_game(() => {
