@@ -26,6 +26,11 @@ pub type Ride {
     }
   }
 
+  // Counting mishaps isn't enough: whatever number the cheat has, so does somebody else.
+  claim any rider: Rider {
+    rider != @cheat and rota.mishaps(@spells, rider) == rota.mishaps(@spells, @cheat)
+  }
+
 // The same seed always gives the same ride.
 pub fn Ride.new(seed: u32) -> Ride {
   var rng = random.new(seed)

@@ -29,6 +29,10 @@ pub fn Spell.skips_next(self) -> Bool { @mishap is some(mishap) and mishap.rider
 type Fate = ridden | behind_barn | skipped
 
 pub fn deal(edit rng: Rng, cheat: Rider) -> List<Spell> {
+  claim any rider: Rider {
+    rider != cheat and mishaps(result, rider) == mishaps(result, cheat)
+  }
+
   // The order is dealt only once, so that the cheat is as likely to start in any place.
   order = shuffled(edit rng, Rider.all)
   loop {
@@ -37,6 +41,12 @@ pub fn deal(edit rng: Rng, cheat: Rider) -> List<Spell> {
 }
 
 fn try_deal(edit rng: Rng, order: [Rider], cheat: Rider) -> List<Spell>? {
+  claim if result is some(dealt) {
+    any rider: Rider {
+      rider != cheat and mishaps(dealt, rider) == mishaps(dealt, cheat)
+    }
+  }
+
   var unused = shuffled(edit rng, Excuse.all)
   var spells = try spells_for(deal_fates(edit rng, order, cheat), order, edit unused)
 
@@ -108,7 +118,7 @@ fn has_red_herring(spells: [Spell], cheat: Rider) -> Bool {
   Rider.all.any(rider => rider != cheat and mishaps(spells, rider) >= mishaps(spells, cheat))
 }
 
-fn mishaps(spells: [Spell], rider: Rider) -> Int {
+pub fn mishaps(spells: [Spell], rider: Rider) -> Int {
   spells.count(spell => spell.mishap is some(mishap) and mishap.rider == rider)
 }
 

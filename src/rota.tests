@@ -69,13 +69,13 @@ test "the cheat skips two turns, and four different honest riders each get out o
   expect lucky == 4
 }
 
-test "counting mishaps doesn't find the cheat, since somebody else has as many" (
+test "counting mishaps doesn't find the cheat, since somebody else has just as many" (
   seed: u32,
   cheat: Rider,
 ) {
   troubled = dealt(seed, cheat).filter_map(spell => spell.mishap?.rider)
   expect troubled.count(rider => rider == cheat) == 2
-  expect Rider.all.any(other => other != cheat and troubled.count(rider => rider == other) >= 2)
+  expect Rider.all.any(other => other != cheat and troubled.count(rider => rider == other) == 2)
 }
 
 // Whether this is true of between a fifth and four fifths of the rotas in which Ada cheats.
