@@ -4,9 +4,6 @@
 - SPEC.md says both that the cheat avoids "ever facing the wind" and that they take "the least wind".
   Here the cheat never faces it at the front, but can catch a little while drifting to the back or
   in a bend, as everyone does.
-- Does the count of mishaps give too much away? The cheat always has exactly two. Some honest rider
-  always has two or more, but in about one ride in five nobody else has exactly two. That only helps
-  a player who knows the rule, and changing it would change what every ride's number shows.
 
 ## What must always hold
 1. Shelter falls downwind of whatever casts it, and never anywhere else.
@@ -21,7 +18,7 @@
 ## Other rules
 - Each rider's turn comes three times. The cheat dodges two with a mishap and one behind a barn.
 - By luck, three honest riders each miss one turn to a mishap, and a fourth gets a barn. Three more
-  honest mishaps cost no turn, and some honest rider has at least as many mishaps as the cheat.
+  honest mishaps cost no turn, and some honest rider has exactly as many mishaps as the cheat.
 - The road bends twice. The picture turns with it, so the riders always head to the right.
 - A rider is in the wind when their handlebars are in nobody's wedge. They're then drawn sweating,
   unless they're having a mishap.

@@ -113,9 +113,9 @@ fn has_room_for_barns(spells: [Spell]) -> Bool {
   every i in 1..spells.size { spells[i - 1].stretch != :barn or spells[i].stretch == :open }
 }
 
-// Some honest rider has as many mishaps as the cheat, so counting them isn't enough.
+// Some honest rider has just as many mishaps as the cheat, so counting them isn't enough.
 fn has_red_herring(spells: [Spell], cheat: Rider) -> Bool {
-  Rider.all.any(rider => rider != cheat and mishaps(spells, rider) >= mishaps(spells, cheat))
+  Rider.all.any(rider => rider != cheat and mishaps(spells, rider) == mishaps(spells, cheat))
 }
 
 pub fn mishaps(spells: [Spell], rider: Rider) -> Int {
