@@ -3,7 +3,9 @@
 ## Open questions
 - SPEC.md says both that the cheat avoids "ever facing the wind" and that they take "the least wind".
   Here the cheat never faces it at the front, but can catch a little while drifting to the back or
-  in a bend, as everyone does.
+  in a bend, as everyone does. That's at most three frames of 120, but it happens in 96% of rides.
+- Should a frame fit a terminal of 24 rows? It needs 25 with the cursor's. Fitting it would cost a
+  row of the picture, or the heading would have to be printed over the picture.
 
 ## What must always hold
 1. Shelter falls downwind of whatever casts it, and never anywhere else.

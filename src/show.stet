@@ -16,6 +16,7 @@ pub data Sheet { block: Plate, beats: Int = 1 }
 pub spec fn Sheet.has_no_vermilion(self) -> Bool { @block.lacks(:vermilion) }
 
 // Every frame is the same height, so that each takes the last one's place as the terminal scrolls.
+// The cursor takes a row as well, so the terminal needs one more than a frame has.
 pub fn framed(heading: Str, picture: Plate) -> Plate {
   claim if picture.lacks(:vermilion) { result.lacks(:vermilion) }
 
