@@ -89,6 +89,22 @@ test "the paper agrees with the count all through a bend, and behind a barn" {
   }
 }
 
+// At full tilt, a wedge falls or rises by one row in four columns.
+test "the strokes that are printed slant the same way as the wedges" (at: FrameNumber) {
+  tilt = each(4, -4)
+  rows = Scene(Road { first_tilt: tilt }, at, []).draw().rows
+  var along = 0, across = 0
+  for y in 1..height - 1 {
+    for x in 4..plate.width {
+      glyph = rows[y][x].glyph
+      if glyph == rows[y + tilt.sign()][x - 4].glyph { along += 1 }
+      if glyph == rows[y - tilt.sign()][x - 4].glyph { across += 1 }
+    }
+  }
+
+  expect along > 2 * across
+}
+
 test "in any frame, the road is printed between its edges, with fields on each side" (
   seed: u32,
   at: FrameNumber,
