@@ -6,6 +6,11 @@
   in a bend, as everyone does. That's at most three frames of 120, but it happens in 96% of rides.
 - Should a frame fit a terminal of 24 rows? It needs 25 with the cursor's. Fitting it would cost a
   row of the picture, or the heading would have to be printed over the picture.
+- Should what's typed during the ride be thrown away? Now it waits, so a name and Enter at half time
+  is the accusation, and can't be taken back. Throwing it away would make an early answer be typed
+  twice.
+- Should an accusation be confirmed? Now "not Ada" and "Ada or E" accuse Ada, and "b" accuses Bas
+  even if it was meant for blue or black. Taking only a bare name or color would also stop that.
 
 ## What must always hold
 1. Shelter falls downwind of whatever casts it, and never anywhere else.

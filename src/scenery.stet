@@ -3,7 +3,7 @@ import ./ink { Ink }
 import ./plate { Plate }
 import ./wind { Obstacle }
 
-// `reach` is the length of the wedge. Only a barn's is long enough to fall on the line of riders.
+// `reach` is the length of the wedge. Except in a bend, only a barn's falls on the line of riders.
 pub table Landmark | art: Str     | ink: Ink | reach: Int {
   barn             | barn_art     | :umber   | 64
   windmill         | windmill_art | :umber   | 14
