@@ -88,6 +88,22 @@ test "an unclear answer is asked for again, and no answer is no accusation" with
   })
 }
 
+test "a sentence with a name in it is asked for again" with scenarios {
+  with_game(() => {
+    lines = "anyone but Eli\nnot Ada\nAda or E\nit was Eli\nFay\n"
+    output = run_command("--ride 7", input: lines).stdout
+    expect output.contains("Wrong. Fay took") and output.contains("It was Eli.")
+    expect output.count("Name just one of") == 4
+  })
+}
+
+test "b could be Bas, blue or black, and is asked for again" with scenarios {
+  with_game(() => {
+    output = run_command("--ride 0", input: "b\nB.\nblue\n").stdout
+    expect output.contains("Quite right. Dot ") and output.count("Name just one of") == 2
+  })
+}
+
 test "nothing is revealed until the player answers" with scenarios {
   with_game(() => {
     game = start_command("--ride 7", has_terminal: true)
