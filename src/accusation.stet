@@ -11,10 +11,17 @@ pub fn read(line: [u8]) -> Rider? {
   // This keeps control characters, or the up arrow's ESC [ A would be Ada's initial.
   lower = typed.lower_ascii()
   bare = unicode.trim_where(lower, c => c.is_space() or unicode.is_punctuation_or_symbol(c))
-  named = Rider.all.filter(rider => {
-    words.has(rider.name) or words.has(rider.color) or bare == rider.name[..1]
-  })
+  named_by(words) else Rider.all.first_where(rider => bare == rider.name[..1])
+}
 
+fn named_by(words: [Str]) -> Rider? {
+  // A rider is accused just when there's a word, and every word is their name or color.
+  claim every rider: Rider {
+    (result == rider)
+      == (words.size > 0 and every word in words { word == rider.name or word == rider.color })
+  }
+
+  named = Rider.all.filter(rider => words.has(rider.name) or words.has(rider.color))
   [accused] = named else return none
   accused
 }

@@ -58,6 +58,43 @@ test "a line accuses a rider just when it names them and nobody else" (words: Li
   }
 }
 
+// A letter, a number or an accent, in any script, or a byte that isn't UTF-8 and may be any of
+// them.
+type Stray = letter(u8) | digit(u8) | foreign(u8) | undecodable(u8)
+
+const foreign: List<Text> = ["é", "не", "不", "٣", "²", "Ⅳ", "\u{301}"]
+
+fn Stray.bytes(self) -> List<u8> {
+  match self {
+    :letter(n) => ['a' + n % 26]
+    :digit(n) => ['0' + n % 10]
+    :foreign(n) => copy foreign[Int(n) % foreign.size].bytes
+    :undecodable(n) => [0xf8 + n % 8]
+  }
+}
+
+test "nobody is accused by a line with anything else in its words" (
+  rider: Rider,
+  first: Stray,
+  more: List<Stray>,
+) {
+  named = each("{rider.title}", "{rider.color}", "{rider.title}, {rider.color}")
+  gap = each("", " ", ", ", "’", "\u{1b}[D")
+  strays = ([first] + more).flat_map(stray => stray.bytes())
+  if strays.utf8() is some(word) and (word == rider.name or word == rider.color) { return }
+  expect read(concat([strays, gap, named])) == none
+  expect read(concat([named, gap, strays])) == none
+}
+
+test "a lone letter accuses a rider just when it's their initial, and could mean nobody else" {
+  letter = "{Char(u8(each(97..=122)))}"
+  meant = Rider.all.filter(rider => rider.name[..1] == letter or rider.color[..1] == letter)
+  line = each("{letter}", " {letter.upper_ascii()}. ")
+  for rider in Rider.all {
+    expect (read(line) == rider) == (rider.name[..1] == letter and meant == [rider])
+  }
+}
+
 // What each key sends after its escape. Terminals differ, and so do Ctrl and Alt with an arrow.
 table Keystroke | code: Str {
   up            | "[A"
