@@ -9,8 +9,6 @@
 - Should what's typed during the ride be thrown away? Now it waits, so a name and Enter at half time
   is the accusation, and can't be taken back. Throwing it away would make an early answer be typed
   twice.
-- Should an accusation be confirmed? Now "not Ada" and "Ada or E" accuse Ada, and "b" accuses Bas
-  even if it was meant for blue or black. Taking only a bare name or color would also stop that.
 
 ## What must always hold
 1. Shelter falls downwind of whatever casts it, and never anywhere else.
@@ -21,6 +19,8 @@
 5. When the road bends, the line forms again along the new wind, with all six on the road.
 6. The replay is the very same ride, with the culprit in vermilion and every dodge captioned.
 7. I'm told that I'm right if, and only if, I named the cheat.
+8. I'm never judged on a line that has anything in its words but one rider's name, color or lone
+   initial.
 
 ## Other rules
 - Each rider's turn comes three times. The cheat dodges two with a mishap and one behind a barn.
@@ -31,8 +31,7 @@
   unless they're having a mishap.
 - The first viewing and the replay both stop a kilometer from the finish, since the revenge would
   give the cheat away. The ride's number picks one of three revenges.
-- An accusation is any line that names exactly one rider, by name or color, or that is just an
-  initial. Any punctuation may surround it. A cursor key ends a word, and is no initial. Any other
-  line is asked for again. If the input ends, the replay runs with nobody accused.
+- In an accusation, numbers and accents are parts of words, so "Eli 2" is asked for again. So is a
+  line that isn't UTF-8. A cursor key ends a word, and an initial with a cursor key isn't alone.
 - The exit code is 0 whether you're right or wrong, 2 for a bad option, 1 if input or output fails,
   and 141, with no message, if the output's reader goes away.

@@ -2,16 +2,12 @@
 import unicode
 import ./riders { Rider }
 
-// Returns the one rider whom the line names, by name, jersey color or a lone initial.
+// Returns the rider whom the line accuses, by their name, their jersey color or a lone initial.
 pub fn read(line: [u8]) -> Rider? {
-  typed = line.utf8_lossy()
-  letters = only_letters(without_keys(typed).lower_ascii())
-  words = letters.words().list()
-
-  // This keeps control characters, or the up arrow's ESC [ A would be Ada's initial.
-  lower = typed.lower_ascii()
-  bare = unicode.trim_where(lower, c => c.is_space() or unicode.is_punctuation_or_symbol(c))
-  named_by(words) else Rider.all.first_where(rider => bare == rider.name[..1])
+  // Bytes that can't be decoded might be a word.
+  typed = try line.utf8()
+  spaced = only_words(without_keys(typed).lower_ascii())
+  named_by(spaced.words().list()) else by_initial(typed.lower_ascii())
 }
 
 fn named_by(words: [Str]) -> Rider? {
@@ -21,9 +17,15 @@ fn named_by(words: [Str]) -> Rider? {
       == (words.size > 0 and every word in words { word == rider.name or word == rider.color })
   }
 
-  named = Rider.all.filter(rider => words.has(rider.name) or words.has(rider.color))
-  [accused] = named else return none
-  accused
+  if words.is_empty() { return none }
+  Rider.all.first_where(rider => words.all(word => word == rider.name or word == rider.color))
+}
+
+fn by_initial(text: Str) -> Rider? {
+  // This keeps control characters, or the up arrow's ESC [ A would be Ada's initial.
+  bare = unicode.trim_where(text, c => c.is_space() or unicode.is_punctuation_or_symbol(c))
+  if bare == "b" { return none }  // It could be Bas, blue or black.
+  Rider.all.first_where(rider => bare == rider.name[..1])
 }
 
 // Returns the text with a space in place of each cursor key. A key arrives as an escape and a code,
@@ -54,15 +56,18 @@ fn starts_with_rider(text: Str) -> Bool {
   Rider.all.any(rider => text.starts_with(rider.name) or text.starts_with(rider.color))
 }
 
-// Returns the text with a space in place of all that isn't a letter.
-fn only_letters(text: Str) -> Text {
-  var letters = ""
+// Returns the text with a space in place of all that isn't part of a word.
+fn only_words(text: Str) -> Text {
+  var spaced = ""
   for c in text.chars {
-    letters.push_char(if unicode.is_letter(c) { c } else { ' ' })
+    spaced.push_char(if is_in_word(c) { c } else { ' ' })
   }
 
-  letters
+  spaced
 }
+
+// Words are made of letters, the marks that accent them, and numbers.
+fn is_in_word(c: Char) -> Bool { unicode.category(c).label[0] is 'L' | 'M' | 'N' }
 
 pub type Verdict = caught | wronged(Rider) | no_charge
 

@@ -1,15 +1,25 @@
-test "a rider is accused by name, color or initial, however it's put" {
+test "a rider is accused by name or color, whatever the capitals and punctuation" {
   rider = each(Rider.all)
   line = each(
     "{rider.title}",
     "  {rider.title.upper_ascii()} ",
     "{rider.color}",
-    "{rider.title[..1]}.",
-    "J'accuse {rider.title}! What a cheat.",
-    "it’s {rider.name}, in {rider.color}",
+    "{rider.title}, {rider.color}",
+    "{rider.title}! {rider.title}!",
   )
 
   expect read(line) == rider
+}
+
+test "a sentence accuses nobody, however friendly" {
+  rider = each(Rider.all)
+  line = each(
+    "J'accuse {rider.title}! What a cheat.",
+    "it’s {rider.name}, in {rider.color}",
+    "{rider.title}’s the cheat",
+  )
+
+  expect read(line) == none
 }
 
 test "a line that names nobody, or two riders, accuses nobody" {
@@ -18,7 +28,7 @@ test "a line that names nobody, or two riders, accuses nobody" {
 }
 
 test "any punctuation ends a name, and a letter with an accent doesn't" {
-  expect read(each("Ada’s the cheat", "“Ada”", "¡Ada!", "Ada\u{a0}", "“A”")) == :ada
+  expect read(each("Ada’", "“Ada”", "¡Ada!", "Ada\u{a0}", "“A”")) == :ada
   expect read(each("Ada… or Bas", "Ada’s too tired, and so is Bas", "ada—bas", "Adaé")) == none
 }
 
@@ -36,7 +46,9 @@ test "a cursor key doesn't swallow the name that's typed after it" {
   expect read("{up}Eli") == :eli
 }
 
-test "an initial has to stand alone" { expect read(each("a1", "1 a 2", "b 4", "e e")) == none }
+test "an initial has to stand alone" {
+  expect read(each("a1", "1 a 2", "b 4", "e e", "e, Eli")) == none
+}
 
 type Word = name(Rider) | color(Rider) | other
 
@@ -48,13 +60,14 @@ fn spelled(word: Word, other: Str) -> Text {
   }
 }
 
-test "a line accuses a rider just when it names them and nobody else" (words: List<Word>) {
-  gap = each(" ", ", ", "/", "… ", "’s ")
+test "a line accuses a rider just when it names them and says nothing else" (words: List<Word>) {
+  gap = each(" ", ", ", "/", "… ", "’ ", "’s ")
   line = words.map(word => spelled(word, other: "perhaps"))
   for rider in Rider.all {
     mentions = words.count(word => word == :name(rider) or word == :color(rider))
+    has_stray_s = gap == "’s " and words.size > 1
     expect (read(line.join(gap)) == rider)
-      == (mentions > 0 and mentions == words.count(word => word != :other))
+      == (mentions > 0 and mentions == words.size and not has_stray_s)
   }
 }
 

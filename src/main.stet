@@ -52,7 +52,7 @@ fn Press.print(self, sheets: [Sheet]) {
   }
 }
 
-// Asks until a line names one rider. Returns none if the input ends first.
+// Asks until a line accuses a rider. Returns none if the input ends first.
 fn hear_accusation(press: Press) -> Rider? {
   // It gives up only when the input ends, and accuses only the rider who was read from a line.
   claim if succeeds and result is none { last io.Reader.read_line returned none }

@@ -4,6 +4,8 @@ import server/scenarios { run_command, start_command }
 import ./excuses { Excuse }
 import ./spectator { Page }
 
+const second_asking = "Type just one name or color: Ada, Bas, Cor, Dot, Eli, Fay."
+
 fn with_game(scene: fn()) { scenarios.run(main, autostart: false, scene) }
 
 test "a pipe gets no color unless it's asked for" with scenarios {
@@ -81,7 +83,7 @@ test "only the cheat's name is right" with scenarios {
 test "an unclear answer is asked for again, and no answer is no accusation" with scenarios {
   with_game(() => {
     unclear = run_command("--ride 7", input: "\nada or bas\n{Ride(7).cheat.color}").stdout
-    expect unclear.count("Name just one of") == 2 and unclear.contains("Quite right.")
+    expect unclear.count(second_asking) == 2 and unclear.contains("Quite right.")
 
     silent = run_command("--ride 7")
     expect silent.exit_code == 0 and silent.stdout.contains("You name nobody")
@@ -93,14 +95,32 @@ test "a sentence with a name in it is asked for again" with scenarios {
     lines = "anyone but Eli\nnot Ada\nAda or E\nit was Eli\nFay\n"
     output = run_command("--ride 7", input: lines).stdout
     expect output.contains("Wrong. Fay took") and output.contains("It was Eli.")
-    expect output.count("Name just one of") == 4
+    expect output.count(second_asking) == 4
   })
 }
 
 test "b could be Bas, blue or black, and is asked for again" with scenarios {
   with_game(() => {
     output = run_command("--ride 0", input: "b\nB.\nblue\n").stdout
-    expect output.contains("Quite right. Dot ") and output.count("Name just one of") == 2
+    expect output.contains("Quite right. Dot ") and output.count(second_asking) == 2
+  })
+}
+
+test "a name, a color, both or an initial is taken at the first asking" with scenarios {
+  (seed, line) =
+    each((7, "Eli, black"), (7, " ELI! "), (7, "e"), (7, "\u{1b}[Aeli"), (4, "bas"), (4, "green"))
+
+  with_game(() => {
+    output = run_command("--ride {seed}", input: "{line}\n").stdout
+    expect output.contains("Quite right.") and not output.contains(second_asking)
+  })
+}
+
+test "if the input ends after unclear lines, nobody is accused" with scenarios {
+  with_game(() => {
+    played = run_command("--ride 7", input: "Eli blue\n\n")
+    expect played.stdout.count(second_asking) == 2 and played.stdout.contains("You name nobody")
+    expect played.stdout.count(" The replay ") == 120 and played.exit_code == 0
   })
 }
 
@@ -153,7 +173,7 @@ test "no vermilion is printed until the player has named somebody" with scenario
     game.type_text("who knows\n")
     _ = tasks.sleep(1h)
     so_far = game.stdout()
-    expect so_far.contains("Who skipped their turn?") and so_far.contains("Name just one of")
+    expect so_far.contains("Who skipped their turn?") and so_far.contains(second_asking)
     expect not spectator.has_vermilion(so_far)
 
     game.type_text("ada\n")

@@ -89,7 +89,8 @@ pub fn question_again() -> Sheet {
   claim result.has_no_vermilion()
 
   var block = Plate(0)
-  block.add_line("Name just one of {Rider.all.map(rider => rider.title).join(", ")}.")
+  names = Rider.all.map(rider => rider.title).join(", ")
+  block.add_line("Type just one name or color: {names}.")
   Sheet { block, beats: 0 }
 }
 

@@ -20,8 +20,12 @@ test "$(sed "s/$escape\[[0-9;]*m//g" color | grep -c "$escape")" = 0
 # A very long line of nonsense is just asked for again.
 { head -c 20000000 /dev/zero | tr '\0' '\377'; echo; echo "$cheat"; } \
   | "$PROGRAM" --ride 4294967295 > long
-grep -q 'Name just one of' long
+grep -q 'Type just one name or color' long
 grep -q 'Quite right' long
+
+# So is one whose only stray word is its last.
+{ yes "$cheat" | head -n 5000000 | tr '\n' ' '; echo not; } | "$PROGRAM" --ride 4294967295 > long
+grep -q 'You name nobody' long
 
 code=0
 "$PROGRAM" --ride 4294967296 2> err || code=$?
