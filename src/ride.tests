@@ -1,3 +1,5 @@
+import ./captions
+
 test "every seed gives a fair ride, and the same one each time" (seed: u32) {
   ride = Ride(seed)
   expect is_fair(ride.frames, ride.cheat)
@@ -32,4 +34,32 @@ test "the leader is in front, and the cheat is only ever in the wind behind some
     cheat = frame.scene.figure(ride.cheat)
     if frame.scene.is_exposed(cheat) { expect figures.any(other => other.x > cheat.x) }
   }
+}
+
+// Players pass these numbers on to each other, so a change to the picture mustn't change the ride.
+test "ride 7 keeps its cheat, its tally and its dodges" {
+  outing = Ride(7)
+  expect outing.cheat == :eli and outing.frames.size == 120
+  expect Rider.all.map(rider => frames_in_wind(outing.frames, rider)) == [25, 44, 34, 25, 1, 25]
+
+  var dodges = List<Text>()
+  for frame in outing.frames {
+    (front, mishap) = captions.hindsight(outing.spells, frame, outing.cheat)
+    for caption in [front, mishap] {
+      if caption.is_dodge { _ = dodges.push_unique(caption.text) }
+    }
+  }
+
+  expect dodges == [
+    "Dodge 1: Eli loses a cap, at the third attempt.",
+    "Dodge 2: Eli hears a noise in the chain, audible only from second place.",
+    "Dodge 3: Eli leads heroically for the exact length of a barn.",
+  ]
+}
+
+// Now and then a landmark shelters someone who's drifting back, so even the scenery counts.
+test "the first 200 rides keep their tallies" {
+  rides = List.filled_by(200, seed => Ride(u32(seed)))
+  expect Rider.all.map(rider => rides.sum(ride => frames_in_wind(ride.frames, rider)))
+    == [5224, 4991, 4957, 5366, 4760, 5212]
 }
