@@ -1,6 +1,7 @@
 // These tests run the real main on a simulated machine.
 import tasks
-import server/scenarios { run_command, start_command }
+import extra/tui
+import server/scenarios { HostProcess, run_command, start_command }
 import ./excuses { Excuse }
 import ./spectator { Page }
 
@@ -57,6 +58,31 @@ test "on a terminal, the title stays for ten seconds and the ride takes a minute
       and not game.terminal_output().contains("frame 120 ")
     _ = tasks.sleep(1s)
     expect game.terminal_output().contains("frame 120 of 120")
+  })
+}
+
+// The rows that can be seen in a terminal of 80 by 24.
+fn screen(game: HostProcess) -> List<Text> {
+  var pane = tui.Pane.new(80, 24, 0)
+  _ = pane.push(game.terminal_output().bytes)
+  pane.frame(0).text().lines().map(row => "{row}")
+}
+
+test "a terminal of 80 by 24 shows the title and a frame with their headings" with scenarios {
+  color = each("always", "off")
+  with_game(() => {
+    game = start_command("--ride 7 --color {color}", has_terminal: true)
+    _ = tasks.sleep(1s)
+    expect screen(game)[0] == " Ride 7"
+
+    _ = tasks.sleep(28750ms)
+    rows = screen(game)
+    expect rows[0].starts_with(" The ride ") and rows[0].ends_with(" frame 40 of 120")
+    picture = rows[1..21].join("\n")
+    expect Rider.all.all(rider => picture.contains(rider.title))
+    expect picture.count(" _") == 6 and picture.count("(_)(_)") == 6
+    expect rows[21] == " Dot moves up and sets the pace."
+    expect rows[22] == " Eli has lost a cap to the wind."
   })
 }
 
