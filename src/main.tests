@@ -86,6 +86,46 @@ test "a terminal of 80 by 24 shows the title and a frame with their headings" wi
   })
 }
 
+// These rides have the three revenges.
+test "each sheet fits 80 by 24, and each full one takes the last one's place" with scenarios {
+  command = "--ride {each(0, 7, 2)} --color {each("always", "off")}"
+  with_game(() => {
+    lines = run_command(command, input: "?\nada\n").stdout.lines().map(line => without_color(line))
+    expect lines.all(line => line.char_count() <= 80)
+
+    starts = List
+      .filled_by(lines.size, at => at)
+      .filter(at => (full_sheets + short_sheets).any(start => lines[at].starts_with(start)))
+
+    var heights = List<Int>()
+    for i, start in starts {
+      height = (starts.get(i + 1) else lines.size) - start
+      expect height <= 23
+      if full_sheets.any(heading => lines[start].starts_with(heading)) { heights.push(height) }
+    }
+
+    expect starts[0] == 0 and heights.size == 1 + 240 + 30 + 14 and Set.of(heights).size == 1
+  })
+}
+
+// How each kind of sheet begins.
+const full_sheets: List<Text> = [
+  " Ride ",
+  " The ride ",
+  " The replay ",
+  " The last kilometer",
+  " The prize-giving",
+]
+
+const short_sheets: List<Text> = [
+  " One kilometer", " Type just", " The verdict", " Frames spent", " To set this ride",
+]
+
+fn without_color(line: Str) -> Text {
+  runs = line.split_text("\u{1b}[").list()
+  runs[0] + runs[1..].map(run => run.cut('m').1 else panic("a code ends with m")).join("")
+}
+
 test "a ride's number brings it back" with scenarios {
   with_game(() => {
     first = run_command("").stdout

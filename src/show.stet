@@ -11,7 +11,9 @@ import ./rota { Spell }
 import ./wind { Obstacle }
 
 // `beats` is how many frames' time the sheet is left to be looked at.
-pub data Sheet { block: Plate, beats: Int = 1 }
+pub type Sheet { pub readonly block: Plate, pub readonly beats: Int = 1 }
+  // It fits a terminal of 80 by 24, in which the cursor takes a row.
+  claim plate.width <= 80 and @block.rows.size + 1 <= 24
 
 pub spec fn Sheet.has_no_vermilion(self) -> Bool { @block.lacks(:vermilion) }
 
