@@ -4,8 +4,6 @@
 - SPEC.md says both that the cheat avoids "ever facing the wind" and that they take "the least wind".
   Here the cheat never faces it at the front, but can catch a little while drifting to the back or
   in a bend, as everyone does. That's at most three frames of 120, but it happens in 96% of rides.
-- Should a frame fit a terminal of 24 rows? It needs 25 with the cursor's. Fitting it would cost a
-  row of the picture, or the heading would have to be printed over the picture.
 - Should what's typed during the ride be thrown away? Now it waits, so a name and Enter at half time
   is the accusation, and can't be taken back. Throwing it away would make an early answer be typed
   twice.
@@ -21,8 +19,13 @@
 7. I'm told that I'm right if, and only if, I named the cheat.
 8. I'm never judged on a line that has anything in its words but one rider's name, color or lone
    initial.
+9. In a terminal of 80 by 24, all of a sheet is on the screen while it's being shown.
 
 ## Other rules
+- A ride's number fixes its cheat, its turns, its captions and its tally, from version to version.
+- The title, the frames of both viewings and the panels of the finish are all 23 rows.
+- Landmarks are whole on a straight, though the last rider can pass in front of a tall one on the
+  sheltered side. In a bend they swing out of the picture with the road.
 - Each rider's turn comes three times. The cheat dodges two with a mishap and one behind a barn.
 - By luck, three honest riders each miss one turn to a mishap, and a fourth gets a barn. Three more
   honest mishaps cost no turn, and some honest rider has exactly as many mishaps as the cheat.

@@ -116,7 +116,23 @@ test "landmarks keep to the verges, even in a bend" (seed: u32, cheat: Rider) {
       if not (0 <= middle < 80) { continue }
       (upper, lower) = frame.scene.edges(middle)
       foot = prop.top + prop.landmark.height() - 1
-      expect (foot - upper.floor_div(16)).abs() <= 1 or (foot - 3 - lower.floor_div(16)).abs() <= 1
+      expect (foot - upper.floor_div(16)).abs() <= 1 or (foot - 2 - lower.floor_div(16)).abs() <= 1
+    }
+  }
+}
+
+test "on a straight, no landmark is cut by the top or the bottom of the picture" (
+  seed: u32,
+  cheat: Rider,
+) {
+  (spells, frames) = filmed(seed, cheat)
+  for frame in frames {
+    is_straight = frame.scene.drops.all(drop => drop == 0)
+    for prop in frame.scene.props {
+      is_in_use = prop.landmark == :barn and spells[frame.spell].stretch == :barn
+      if prop.left < 80 and (is_straight or is_in_use) {
+        expect 0 <= prop.top and prop.top + prop.landmark.height() <= scene.height
+      }
     }
   }
 }

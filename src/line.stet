@@ -11,7 +11,7 @@ pub const front_x = middle_x + 5 * columns_apart / 2
 
 // Returns the riders in a line along the wind, with the first of them at the exposed end.
 pub fn formed(order: [Rider], tilt: Tilt) -> List<Figure> {
-  List.filled_by(order.size, place => in_line(order[place], 2 * place, tilt))
+  List.filled_by(order.size, place => in_line(order[place], 2 * place, tilt, middle_row(tilt)))
 }
 
 // How many frames the rider in each place takes to react to the wind. The last two are quicker than
@@ -20,8 +20,9 @@ const reactions = [1, 2, 3, 3, 2, 1]
 
 // Returns the line as it follows the wind, straggling through a bend before it forms again.
 pub fn following(order: [Rider], route: Road, frame: Int) -> List<Figure> {
+  middle = middle_row(route.tilt(frame))
   List.filled_by(order.size, place => {
-    in_line(order[place], 2 * place, route.tilt(frame - reactions[place]))
+    in_line(order[place], 2 * place, route.tilt(frame - reactions[place]), middle)
   })
 }
 
@@ -30,20 +31,27 @@ pub fn following(order: [Rider], route: Road, frame: Int) -> List<Figure> {
 pub fn changing(order: [Rider], retiring: Int, step: Int, tilt: Tilt) -> List<Figure> {
   require 1 <= retiring <= 2, 0 <= step < changeover_frames
 
+  middle = middle_row(tilt)
   List.filled_by(order.size, place => {
     from_back = order.size - 1 - place
     if from_back >= retiring {
-      in_line(order[place], 2 * place + if step == 0 { retiring } else { 0 }, tilt)
+      in_line(order[place], 2 * place + if step == 0 { retiring } else { 0 }, tilt, middle)
     } else {
       last_halves = if step == 0 { 2 + retiring } else { 4 + 2 * step }
-      beside = in_line(order[place], last_halves - 2 * from_back, tilt)
+      beside = in_line(order[place], last_halves - 2 * from_back, tilt, middle)
       Figure { ..beside, y: beside.y - lane_rows * tilt.sign() }
     }
   })
 }
 
+// Landmarks on the lower verge stand a row nearer than those on the upper. The line gives way by a
+// row while the wind is full from that side, so that they shelter it just the same.
+fn middle_row(tilt: Tilt) -> Int {
+  if tilt == -wind.full_tilt { middle_y - 1 } else { middle_y }
+}
+
 // `halves` counts half places back from the front, since the line moves up in two steps.
-fn in_line(rider: Rider, halves: Int, tilt: Tilt) -> Figure {
+fn in_line(rider: Rider, halves: Int, tilt: Tilt, middle: Int) -> Figure {
   x = front_x - halves * columns_apart / 2
-  Figure { rider, x, y: middle_y + (middle_x - x) * tilt / wind.ticks_per_row }
+  Figure { rider, x, y: middle + (middle_x - x) * tilt / wind.ticks_per_row }
 }

@@ -6,7 +6,7 @@ test "in a formed line, each rider shelters the next" {
   }
 
   expect figures.map(figure => figure.y)
-    == if tilt > 0 { [5, 7, 9, 11, 13, 15] } else { [15, 13, 11, 9, 7, 5] }
+    == if tilt > 0 { [5, 7, 9, 11, 13, 15] } else { [14, 12, 10, 8, 6, 4] }
 }
 
 test "the old leader drifts back while the new one moves up" {

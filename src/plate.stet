@@ -62,6 +62,7 @@ pub fn Plate.write(edit self, x: Int, y: Int, text: Str, ink: Ink, ground: Ink =
 
 // Adds a line of words at the bottom, inside a margin of one column.
 pub fn Plate.add_line(edit self, text: Str, ink: Ink = :black, ground: Ink = :paper) {
+  claim @rows.size == (old self).rows.size + 1
   claim every other: Ink {
     if other != ink and other != ground and (old self).lacks(other) { @lacks(other) }
   }

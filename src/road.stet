@@ -14,7 +14,9 @@ pub const middle_y = 10
 
 // Each edge of the road is this many rows from its middle.
 pub const half_width = 7
-const verge_rows = 4
+
+// The lower verge has this many rows, so the top of a tall landmark there overlaps the road.
+const verge_rows = 3
 
 // A bend takes the wind from one full tilt to the other, a step in each frame.
 pub const bend_frames = 2 * wind.full_tilt

@@ -25,7 +25,7 @@ test "a landmark passes at the riders' speed, standing on its verge" {
   ]
 
   road = Road { first_tilt: 4, roadside }
-  expect road.props(1).map(prop => (prop.left, prop.top)) == [(62, 1), (32, 17)]
+  expect road.props(1).map(prop => (prop.left, prop.top)) == [(62, 1), (32, 16)]
   expect road.props(20).map(prop => prop.landmark) == [Landmark.cow]
 }
 

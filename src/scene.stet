@@ -7,7 +7,7 @@ import ./road { Road }
 import ./scenery { Prop }
 import ./wind { Obstacle, Tilt, ticks_per_row }
 
-pub const height = 21
+pub const height = 20
 
 // Something small that's blowing away. It gives no shelter.
 pub data Litter { x: Int, y: Int, art: Text }
@@ -46,7 +46,7 @@ pub fn Scene.is_exposed(self, figure: Figure) -> Bool {
 }
 
 pub fn Scene.draw(self) -> Plate {
-  claim result.lacks(:vermilion)
+  claim result.rows.size == height and result.lacks(:vermilion)
 
   // No wind is printed in a cell where `is_exposed` would find shelter.
   claim every y in 0..result.rows.size {

@@ -18,8 +18,8 @@ pub type Sheet { pub readonly block: Plate, pub readonly beats: Int = 1 }
 pub spec fn Sheet.has_no_vermilion(self) -> Bool { @block.lacks(:vermilion) }
 
 // Every frame is the same height, so that each takes the last one's place as the terminal scrolls.
-// The cursor takes a row as well, so the terminal needs one more than a frame has.
 pub fn framed(heading: Str, picture: Plate) -> Plate {
+  claim result.rows.size == picture.rows.size + 1
   claim if picture.lacks(:vermilion) { result.lacks(:vermilion) }
 
   var block = Plate(0)
@@ -33,7 +33,7 @@ pub fn title(seed: u32) -> Sheet {
 
   name = "W H O   S K I P P E D   T H E I R   T U R N"
   sign = Obstacle { left: 28, top: 2, width: name.size + 4, height: 3, reach: 40 }
-  var picture = Plate(11)
+  var picture = Plate(10)
   grain.cut(edit picture, wind.full_tilt, 0, [sign])
   for y, words in ["", "  {name}", ""] {
     invariant picture.lacks(:vermilion)
@@ -123,7 +123,9 @@ pub fn replay(outing: Ride) -> List<Sheet> {
     picture = frame.scene.draw_exposing(outing.cheat)
     var block = framed(heading("The replay", frame, outing.frames.size), picture)
     (front, mishap) = captions.hindsight(outing.spells, frame, outing.cheat)
-    for caption in [front, mishap] {
+    for at, caption in [front, mishap] {
+      invariant block.rows.size == 1 + picture.rows.size + at
+
       if caption.is_dodge {
         block.add_line(caption.text, :paper, :vermilion)
       } else {

@@ -1,7 +1,7 @@
-test "the title and each frame are 24 rows, and have no vermilion before the accusation" {
+test "the title and each frame are 23 rows, and have no vermilion before the accusation" {
   ride = Ride(u32(each(0..4)))
   for sheet in [title(4_294_967_295)] + first_viewing(ride.spells, ride.frames) {
-    expect sheet.block.rows.size == 24
+    expect sheet.block.rows.size == 23
     expect sheet.block.rows.all(
       row => row.all(cell => cell.ink != :vermilion and cell.ground != :vermilion)
     )
@@ -15,7 +15,7 @@ test "the replay is the very same ride, but for the ink on the cheat" {
   expect again.size == first.size
   for at, frame in outing.frames {
     cheat = frame.scene.figure(outing.cheat)
-    expect again[at].block.rows.size == 24 and again[at].beats == first[at].beats
+    expect again[at].block.rows.size == 23 and again[at].beats == first[at].beats
     for y in 0..frame.scene.draw().rows.size {
       for x, before in first[at].block.rows[y + 1] {
         after = again[at].block.rows[y + 1][x]

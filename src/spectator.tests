@@ -20,7 +20,7 @@ pub fn pages(output: Str, heading: Str) -> List<Page> {
   var found = List<Page>()
   for at, line in lines {
     if line.contains("m {heading}  ") {
-      found.push(Page { rows: lines[at..at + 24].map(row => marks(row)) })
+      found.push(Page { rows: lines[at..at + 23].map(row => marks(row)) })
     }
   }
 
@@ -44,12 +44,12 @@ pub fn text(row: [Mark]) -> Text {
   glyphs
 }
 
-pub fn Page.picture(self) -> [List<Mark>] { @rows[1..22] }
+pub fn Page.picture(self) -> [List<Mark>] { @rows[1..21] }
 
 // The line about the front, and the line about any mishap.
-pub fn Page.captions(self) -> [List<Mark>] { @rows[22..] }
+pub fn Page.captions(self) -> [List<Mark>] { @rows[21..] }
 
-pub fn Page.words(self) -> (Text, Text) { (text(@rows[22]).trim(), text(@rows[23]).trim()) }
+pub fn Page.words(self) -> (Text, Text) { (text(@rows[21]).trim(), text(@rows[22]).trim()) }
 
 // A rider as they appear in a picture. `left` and `top` are the corner of their six by three cells.
 pub data Sighting { rider: Rider, left: Int, top: Int, is_sweating: Bool, cry: Text? }
