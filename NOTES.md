@@ -1,12 +1,7 @@
 # Notes
 
 ## Open questions
-- SPEC.md says both that the cheat avoids "ever facing the wind" and that they take "the least wind".
-  Here the cheat never faces it at the front, but can catch a little while drifting to the back or
-  in a bend, as everyone does. That's at most three frames of 120, but it happens in 96% of rides.
-- Should what's typed during the ride be thrown away? Now it waits, so a name and Enter at half time
-  is the accusation, and can't be taken back. Throwing it away would make an early answer be typed
-  twice.
+None.
 
 ## What must always hold
 1. Shelter falls downwind of whatever casts it, and never anywhere else.
@@ -26,6 +21,8 @@
 - The title, the frames of both viewings and the panels of the finish are all 23 rows.
 - Landmarks are whole on a straight, though the last rider can pass in front of a tall one on the
   sheltered side. In a bend they swing out of the picture with the road.
+- "Ever facing the wind" in SPEC.md means at the front. The cheat may catch a little while drifting
+  back or in a bend.
 - Each rider's turn comes three times. The cheat dodges two with a mishap and one behind a barn.
 - By luck, three honest riders each miss one turn to a mishap, and a fourth gets a barn. Three more
   honest mishaps cost no turn, and some honest rider has exactly as many mishaps as the cheat.

@@ -201,6 +201,17 @@ test "nothing is revealed until the player answers" with scenarios {
   })
 }
 
+test "a line typed during the ride waits, and is read as the answer" with scenarios {
+  with_game(() => {
+    game = start_command("--ride 7", has_terminal: true)
+    _ = tasks.sleep(40s)
+    game.type_text("eli\n")
+    _ = tasks.sleep(29s)
+    expect not game.terminal_output().contains("The verdict")
+    expect game.wait_for_exit(5m) == 0 and game.terminal_output().contains("Quite right.")
+  })
+}
+
 test "a reader that goes away ends the game quietly" with scenarios {
   with_game(() => {
     game = start_command("")
