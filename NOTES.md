@@ -1,7 +1,8 @@
 # Notes
 
 ## Open questions
-None.
+- Rule 3 says that having a mishap proves nothing, but the tour's ticket gives stage 3's cheat none,
+  so there a mishap clears a rider. Is it enough that a mishap never proves guilt? I took it so.
 
 ## What must always hold
 1. Shelter falls downwind of whatever casts it, and never anywhere else.
@@ -15,6 +16,10 @@ None.
 8. I'm never judged on a line that has anything in its words but one rider's name, color or lone
    initial.
 9. In a terminal of 80 by 24, all of a sheet is on the screen while it's being shown.
+10. All of the above holds of every stage of a tour, and nothing gives a stage's cheat away before
+    its own accusation.
+11. In stages 2 and 3, counting captions never singles out the cheat.
+12. Each stage is judged once, and my total is exactly what my accusations and second looks earned.
 
 ## Other rules
 - A ride's number fixes its cheat, its turns, its captions and its tally, from version to version.
@@ -23,15 +28,28 @@ None.
   sheltered side. In a bend they swing out of the picture with the road.
 - "Ever facing the wind" in SPEC.md means at the front. The cheat may catch a little while drifting
   back or in a bend.
-- Each rider's turn comes three times. The cheat dodges two with a mishap and one behind a barn.
-- By luck, three honest riders each miss one turn to a mishap, and a fourth gets a barn. Three more
-  honest mishaps cost no turn, and some honest rider has exactly as many mishaps as the cheat.
+- Each rider's turn comes three times. In a single ride or stage 1, the cheat dodges two with a
+  mishap and one behind a barn. It's two barns in stage 2, and three in stage 3.
+- By luck, three honest riders each miss one turn to a mishap, and a fourth gets a barn. In stages 2
+  and 3, of the four who are neither cheat nor double, two miss a turn and a third gets a barn.
+- Three more honest mishaps cost no turn, and some honest rider has exactly as many mishaps as the
+  cheat.
+- The double surges heroically at every turn, in the open. Neither they nor the cheat lead through a
+  bend. The first viewing's captions would be the same if the two changed roles.
+- A tour's stages have 120, 128 and 144 frames, and the same names in every tour. Each stage's cheat
+  is drawn afresh, and says nothing about another stage's or another tour's.
 - The road bends twice. The picture turns with it, so the riders always head to the right.
 - A rider is in the wind when their handlebars are in nobody's wedge. They're then drawn sweating,
   unless they're having a mishap.
 - The first viewing and the replay both stop a kilometer from the finish, since the revenge would
   give the cheat away. The ride's number picks one of three revenges.
+- In the last kilometer the five copy the cheat's first excuse. Stage 3's cheat made none, so they
+  look for a barn instead.
 - In an accusation, numbers and accents are parts of words, so "Eli 2" is asked for again. So is a
   line that isn't UTF-8. A cursor key ends a word, and an initial with a cursor key isn't alone.
+- "again", "replay", "next" and "stop" are split into words as an accusation is, so "next next",
+  "re-play" and "n" don't count.
+- A stage's verdict stays on the screen whenever I'm choosing. So it's printed again after a replay,
+  and when stray lines would push its heading off the top. Otherwise just its last line is.
 - The exit code is 0 whether you're right or wrong, 2 for a bad option, 1 if input or output fails,
   and 141, with no message, if the output's reader goes away.
