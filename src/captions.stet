@@ -5,7 +5,7 @@ import ./line
 import ./riders { Rider }
 import ./rota { Mishap, Spell }
 
-// These go round in order. A barn always brings out the last, but so does plain bad luck.
+// These go round in order. A barn or a decoy always brings out the last, but so does plain luck.
 const arrivals: List<Text> = [
   "takes the front.",
   "comes through for a turn.",
@@ -14,6 +14,8 @@ const arrivals: List<Text> = [
   "is next, and goes to the front.",
   "surges heroically to the front.",
 ]
+
+const heroic_surge = arrivals.size - 1
 
 // Returns two lines, about the front and about any mishap. It isn't told who the cheat is, so it
 // can't let that slip.
@@ -61,9 +63,13 @@ fn about_front(spells: [Spell], frame: Frame) -> Text {
   if spell.stretch == :bend and frame.step > line.changeover_frames {
     "The road bends and the wind comes round. The line forms again behind {name}."
   } else {
-    arrival = if spell.stretch == :barn { arrivals.size - 1 } else { frame.spell % arrivals.size }
-    "{name} {arrivals[arrival]}"
+    "{name} {arrivals[arrival(spell, frame.spell)]}"
   }
+}
+
+// Which of the arrivals announces the spell at this position in the rota.
+fn arrival(spell: Spell, at: Int) -> Int {
+  if spell.stretch == :barn or spell.is_decoy { heroic_surge } else { at % arrivals.size }
 }
 
 fn mishap(spells: [Spell], frame: Frame) -> Mishap? { spells[try frame.troubled].mishap }

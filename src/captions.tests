@@ -1,3 +1,4 @@
+import random
 import ./ride { Ride }
 
 test "the commentary names the leader, and whoever is crying out" (seed: u32) {
@@ -46,4 +47,26 @@ test "the commentary has the same words for the cheat's barn as for the lucky on
         == "{frame.leader().rider.title} surges heroically to the front."
     }
   }
+}
+
+fn commentary_with_double(
+  seed: u32,
+  cheat: Rider,
+  double: Rider,
+  barns: Int,
+) -> List<(Text, Text)> {
+  var rng = random.new(seed)
+  spells = rota.deal_with_double(edit rng, cheat, double, barns)
+  film.shoot(edit rng, spells).map(frame => commentary(spells, frame))
+}
+
+test "the commentary would be the same, word for word, if the double were the cheat" (
+  seed: u32,
+  one: Rider,
+  other: Rider,
+) {
+  if one == other { return }
+  barns = each(2, 3)
+  expect commentary_with_double(seed, one, other, barns)
+    == commentary_with_double(seed, other, one, barns)
 }

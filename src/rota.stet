@@ -3,6 +3,9 @@
 // Each rider's turn comes three times. The cheat gets out of all three, twice by a mishap and once
 // behind a barn. By pure luck, four honest riders each get out of one in just the same ways, so no
 // single incident proves anything.
+//
+// In a tour's later stages the cheat has more barns, and a double. The two are dealt as if both
+// were cheats, and then the double's barns are taken away.
 import random { Rng }
 import ./excuses { Excuse }
 import ./riders { Rider }
@@ -17,8 +20,14 @@ pub type Stretch = open | barn | bend
 pub data Mishap { rider: Rider, excuse: Excuse }
 
 // One rider's time at the front. `order` is the line, from the front. The mishap comes at the end
-// of the spell, and carries on into the next.
-pub data Spell { order: List<Rider>, stretch: Stretch = :open, mishap: Mishap? = none }
+// of the spell, and carries on into the next. A decoy is ridden in the open, and captioned as if
+// there were a barn.
+pub data Spell {
+  order: List<Rider>,
+  stretch: Stretch = :open,
+  mishap: Mishap? = none,
+  is_decoy: Bool = false,
+}
 
 pub fn Spell.leader(self) -> Rider { @order[0] }
 
@@ -27,6 +36,10 @@ pub fn Spell.skips_next(self) -> Bool { @mishap is some(mishap) and mishap.rider
 
 // What becomes of one turn.
 type Fate = ridden | behind_barn | skipped
+
+// Each suspect gets all three `dodges`, and each of the other riders gets one piece of `luck`.
+// `bends` has the first and the last spell in which each bend may come.
+data Plot { suspects: List<Rider>, dodges: List<Fate>, luck: List<Fate>, bends: List<(Int, Int)> }
 
 pub fn deal(edit rng: Rng, cheat: Rider) -> List<Spell> {
   claim any rider: Rider {
@@ -47,30 +60,81 @@ fn try_deal(edit rng: Rng, order: [Rider], cheat: Rider) -> List<Spell>? {
     }
   }
 
+  plot = Plot {
+    suspects: [cheat],
+    dodges: [:behind_barn, :skipped, :skipped],
+    luck: [:behind_barn, :skipped, :skipped, :skipped, :ridden],
+    bends: [(2, 4), (8, 10)],
+  }
+
+  spells = try draft(edit rng, order, plot)
+  if has_room_for_barns(spells) and has_red_herring(spells, cheat) { spells } else { none }
+}
+
+// The cheat takes this many turns behind a barn, and skips the rest. If the cheat and the double
+// changed roles, nothing would be dealt differently but where the barns stand.
+pub fn deal_with_double(edit rng: Rng, cheat: Rider, double: Rider, barns: Int) -> List<Spell> {
+  require cheat != double
+
+  plot = Plot {
+    suspects: Rider.all.filter(rider => rider == cheat or rider == double),
+    dodges: List.filled(barns, Fate.behind_barn) + List.filled(laps - barns, Fate.skipped),
+    luck: [:behind_barn, :skipped, :skipped, :ridden],
+    // With less choice than this, some orders would leave no room for the bends among the barns.
+    bends: [(1, 5), (8, 12)],
+  }
+
+  order = order_with_double(edit rng, cheat, double)
+  loop {
+    both = draft(edit rng, order, plot) else continue
+    spells = with_decoys(both, double)
+
+    // Both need room for barns, or a bend just after a surge would clear the double.
+    if has_room_for_barns(spells) and has_room_for_barns(with_decoys(both, cheat)) { return spells }
+  }
+}
+
+// The two are never half a lap apart. Everyone else would ride next to one of them, which can leave
+// no room for an honest rider's barn.
+fn order_with_double(edit rng: Rng, cheat: Rider, double: Rider) -> List<Rider> {
+  loop {
+    order = shuffled(edit rng, Rider.all)
+    if order.find(cheat) != rotated(order, rider_count / 2).find(double) { return order }
+  }
+}
+
+// Takes away this rider's barns.
+fn with_decoys(spells: [Spell], rider: Rider) -> List<Spell> {
+  spells.map(spell => {
+    if spell.leader() == rider { Spell { ..spell, stretch: :open, is_decoy: true } } else { spell }
+  })
+}
+
+fn draft(edit rng: Rng, order: [Rider], plot: Plot) -> List<Spell>? {
   var unused = shuffled(edit rng, Excuse.all)
-  var spells = try spells_for(deal_fates(edit rng, order, cheat), order, edit unused)
+  var spells = try spells_for(deal_fates(edit rng, order, plot), order, edit unused)
 
   // There's a bend in each half of the ride. The line is too ragged there to show a mishap.
-  for (first, last) in [(2, 4), (8, 10)] {
+  for (first, last) in plot.bends {
     edit spell = spells[rng.between(first, last)]
     if spell.stretch != :open or spell.mishap is not none { return none }
     spell.stretch = :bend
   }
 
-  add_harmless_mishaps(edit rng, edit spells, unused, cheat)
-  if has_room_for_barns(spells) and has_red_herring(spells, cheat) { spells } else { none }
+  add_harmless_mishaps(edit rng, edit spells, unused, plot.suspects)
+  spells
 }
 
 // Returns the fate of each turn, lap after lap.
-fn deal_fates(edit rng: Rng, order: [Rider], cheat: Rider) -> List<Fate> {
-  dodges = shuffled(edit rng, [Fate.behind_barn, :skipped, :skipped])
-  var luck = shuffled(edit rng, [Fate.behind_barn, :skipped, :skipped, :skipped, :ridden])
+fn deal_fates(edit rng: Rng, order: [Rider], plot: Plot) -> List<Fate> {
+  dodges = plot.suspects.map(_ => shuffled(edit rng, plot.dodges))
+  var luck = shuffled(edit rng, plot.luck)
   var fates = List.filled(laps * rider_count, Fate.ridden)
   for place, rider in order {
-    if rider == cheat {
-      for lap, dodge in dodges { fates[lap * rider_count + place] = dodge }
+    if plot.suspects.find(rider) is some(suspect) {
+      for lap, dodge in dodges[suspect] { fates[lap * rider_count + place] = dodge }
     } else {
-      fates[rng.below(laps) * rider_count + place] = luck.pop() else panic("five are honest")
+      fates[rng.below(laps) * rider_count + place] = luck.pop() else panic("each has some luck")
     }
   }
 
@@ -97,13 +161,18 @@ fn spells_for(fates: [Fate], order: [Rider], edit unused: List<Excuse>) -> List<
 }
 
 // These befall honest riders in the back half of the line, who keep their places.
-fn add_harmless_mishaps(edit rng: Rng, edit spells: List<Spell>, unused: [Excuse], cheat: Rider) {
+fn add_harmless_mishaps(
+  edit rng: Rng,
+  edit spells: List<Spell>,
+  unused: [Excuse],
+  suspects: [Rider],
+) {
   quiet = List
     .filled_by(spells.size - 1, i => i)
     .filter(i => spells[i].mishap is none and spells[i].stretch != :bend)
 
   for i, at in rng.sample(quiet, harmless_mishaps) {
-    honest = spells[at].order[rider_count / 2..].filter(rider => rider != cheat)
+    honest = spells[at].order[rider_count / 2..].filter(rider => not suspects.has(rider))
     spells[at].mishap = Mishap { rider: honest[rng.below(honest.size)], excuse: unused[i] }
   }
 }

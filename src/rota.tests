@@ -108,3 +108,36 @@ test "a barn is never followed at once by a bend or by the other barn" (seed: u3
     if spells[at].stretch != :open { expect spells[at - 1].stretch != :barn }
   }
 }
+
+// Ada cheats, and Bas is the double.
+fn doubled(seed: u32, barns: Int) -> List<Spell> {
+  var rng = random.new(seed)
+  deal_with_double(edit rng, :ada, :bas, barns)
+}
+
+test "a double takes as many turns as the cheat, but in the open" (seed: u32) {
+  barns = each(2, 3)
+  spells = doubled(seed, barns)
+  for (rider, stretch) in [(Rider.ada, Stretch.barn), (Rider.bas, Stretch.open)] {
+    led = spells.filter(spell => spell.leader() == rider)
+    expect led.map(spell => spell.stretch) == List.filled(barns, stretch)
+    expect spells.count(spell => spell.skips_next() and spell.order[1] == rider) == 3 - barns
+    expect mishaps(spells, rider) == 3 - barns
+  }
+}
+
+test "beside a double, the other honest riders still have mishaps and a barn" (seed: u32) {
+  spells = doubled(seed, each(2, 3))
+  expect spells.count(spell => spell.stretch == :barn and spell.leader() != :ada) == 1
+  expect Rider.all[2..].sum(rider => mishaps(spells, rider)) == 5
+  used = spells.filter_map(spell => spell.mishap?.excuse)
+  expect Set.of(used).size == used.size
+}
+
+// Whether a deal can ever end depends only on these two places.
+test "the cheat and the double may start in any two places that aren't half a lap apart" {
+  barns = each(2, 3)
+  orders = List.filled_by(720, seed => doubled(u32(seed), barns)[0].order)
+  by_places = orders.group_by(order => (order.find(:ada), order.find(:bas)))
+  expect by_places.size == 24 and by_places.all((_, found) => 15 <= found.size <= 50)
+}
