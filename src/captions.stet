@@ -23,6 +23,19 @@ pub fn commentary(spells: [Spell], frame: Frame) -> (Text, Text) {
   (about_front(spells, frame), mishap(spells, frame).map(seen => report(seen)) else "")
 }
 
+// All that can be counted of one rider in the commentary.
+pub data Mentions { turns: Int, surges: Int, bends: Int, mishaps: Int }
+
+pub fn mentions(spells: [Spell], rider: Rider) -> Mentions {
+  led = List.filled_by(spells.size, at => at).filter(at => spells[at].leader() == rider)
+  Mentions {
+    turns: led.size,
+    surges: led.count(at => arrival(spells[at], at) == heroic_surge),
+    bends: led.count(at => spells[at].stretch == :bend),
+    mishaps: rota.mishaps(spells, rider),
+  }
+}
+
 pub data Caption { text: Text, is_dodge: Bool = false }
 
 // The same two lines as they're told in the replay.

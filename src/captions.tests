@@ -1,8 +1,9 @@
 import random
 import ./ride { Ride }
+import ./stage { Stage }
 
-test "the commentary names the leader, and whoever is crying out" (seed: u32) {
-  ride = Ride(seed)
+test "the commentary names the leader, and whoever is crying out" (seed: u32, stage: Stage) {
+  ride = Ride.for_stage(seed, stage)
   for frame in ride.frames {
     (front, trouble) = commentary(ride.spells, frame)
     expect front.contains(frame.leader().rider.title)
@@ -15,8 +16,11 @@ test "the commentary names the leader, and whoever is crying out" (seed: u32) {
   }
 }
 
-test "the replay captions the cheat's three dodges in order, and nobody else's" (seed: u32) {
-  ride = Ride(seed)
+test "the replay captions the cheat's three dodges in order, and nobody else's" (
+  seed: u32,
+  stage: Stage,
+) {
+  ride = Ride.for_stage(seed, stage)
   var dodges = List<Text>()
   for frame in ride.frames {
     (front, trouble) = hindsight(ride.spells, frame, ride.cheat)
@@ -39,8 +43,11 @@ test "every excuse fits on the page, however it's told" {
   expect "Ada {excuses.as_truth(excuse)}".char_count() <= 78
 }
 
-test "the commentary has the same words for the cheat's barn as for the lucky one" (seed: u32) {
-  ride = Ride(seed)
+test "the commentary has the same words for the cheat's barn as for the lucky one" (
+  seed: u32,
+  stage: Stage,
+) {
+  ride = Ride.for_stage(seed, stage)
   for frame in ride.frames {
     if ride.spells[frame.spell].stretch == :barn {
       expect commentary(ride.spells, frame).0
@@ -69,4 +76,32 @@ test "the commentary would be the same, word for word, if the double were the ch
   barns = each(2, 3)
   expect commentary_with_double(seed, one, other, barns)
     == commentary_with_double(seed, other, one, barns)
+}
+
+// Counts a rider's captions as a player would, by reading each new line.
+fn counted(lines: [(Text, Text)], rider: Rider) -> Mentions {
+  var fronts = lines.map(pair => pair.0), troubles = lines.map(pair => pair.1)
+  fronts.dedup()
+  troubles.dedup()
+  own = fronts.filter(front => front.contains(rider.title))
+  Mentions {
+    turns: own.count(front => front.starts_with(rider.title)),
+    surges: own.count(front => front.contains("heroically")),
+    bends: own.count(front => front.starts_with("The road bends")),
+    mishaps: troubles.count(trouble => trouble.starts_with(rider.title)),
+  }
+}
+
+test "in stages 2 and 3, counting captions leaves the cheat and a double" {
+  (stage, turns, mishaps) = each((Stage.second, 2, 1), (Stage.third, 3, 0))
+  for seed in List.filled_by(100, seed => u32(seed)) + [4_294_967_295] {
+    ride = Ride.for_stage(seed, stage)
+    lines = ride.frames.map(frame => commentary(ride.spells, frame))
+    suspects = Rider.all.filter(rider => {
+      counted(lines, rider) == Mentions { turns, surges: turns, bends: 0, mishaps }
+    })
+
+    expect suspects.has(ride.cheat) and suspects.size >= 2
+    expect Rider.all.all(rider => mentions(ride.spells, rider) == counted(lines, rider))
+  }
 }

@@ -1,15 +1,25 @@
 import ./riders { Rider }
+import ./stage { Stage }
 
-fn filmed(seed: u32, cheat: Rider) -> (List<Spell>, List<Frame>) {
+fn filmed(seed: u32, cheat: Rider, stage: Stage) -> (List<Spell>, List<Frame>) {
   var rng = random.new(seed)
-  spells = rota.deal(edit rng, cheat)
+  spells = if stage == :first {
+    rota.deal(edit rng, cheat)
+  } else {
+    rota.deal_with_double(edit rng, cheat, if cheat == :ada { :bas } else { :ada }, stage.barns)
+  }
+
   frames = shoot(edit rng, spells)
   (spells, frames)
 }
 
-test "all six stay on the page and on the road, and never touch" (seed: u32, cheat: Rider) {
-  (_, frames) = filmed(seed, cheat)
-  expect frames.size == 120
+test "all six stay on the page and on the road, and never touch" (
+  seed: u32,
+  cheat: Rider,
+  stage: Stage,
+) {
+  (_, frames) = filmed(seed, cheat, stage)
+  expect frames.size == [120, 128, 144][Int(stage)]
   for frame in frames {
     figures = frame.scene.figures
     expect figures.size == 6 and Set.of(figures.map(figure => figure.rider)).size == 6
@@ -27,8 +37,9 @@ test "all six stay on the page and on the road, and never touch" (seed: u32, che
 test "by the end of each spell, bend or no bend, the line lies along the wind" (
   seed: u32,
   cheat: Rider,
+  stage: Stage,
 ) {
-  (spells, frames) = filmed(seed, cheat)
+  (spells, frames) = filmed(seed, cheat, stage)
   var tilt = frames[0].scene.tilt
   for at, spell in spells {
     if spell.stretch == :bend { tilt = -tilt }
@@ -41,8 +52,12 @@ test "by the end of each spell, bend or no bend, the line lies along the wind" (
   }
 }
 
-test "a spell behind a barn lasts exactly as long as the barn" (seed: u32, cheat: Rider) {
-  (spells, frames) = filmed(seed, cheat)
+test "a spell behind a barn lasts exactly as long as the barn" (
+  seed: u32,
+  cheat: Rider,
+  stage: Stage,
+) {
+  (spells, frames) = filmed(seed, cheat, stage)
   for frame in frames {
     // A bend can swing any landmark's wedge across the road for a moment.
     if spells[frame.spell].stretch == :bend { continue }
@@ -51,7 +66,8 @@ test "a spell behind a barn lasts exactly as long as the barn" (seed: u32, cheat
 }
 
 test "each mishap is seen for eight frames, and its cry hides nobody" {
-  (spells, frames) = filmed(u32(each(0..20)), :cor)
+  set_time_limit(120s)
+  (spells, frames) = filmed(u32(each(0..20)), :cor, each(Stage.all))
   for at, spell in spells {
     shown = frames.filter(frame => frame.troubled == at)
     expect shown.size == if spell.mishap is none { 0 } else { 8 }
@@ -64,8 +80,12 @@ test "each mishap is seen for eight frames, and its cry hides nobody" {
   }
 }
 
-test "no wheel ever crosses the line at the edge of the road" (seed: u32, cheat: Rider) {
-  (_, frames) = filmed(seed, cheat)
+test "no wheel ever crosses the line at the edge of the road" (
+  seed: u32,
+  cheat: Rider,
+  stage: Stage,
+) {
+  (_, frames) = filmed(seed, cheat, stage)
   for frame in frames {
     for figure in frame.scene.figures {
       for x in figure.x - 3..figure.x + 3 {
@@ -79,8 +99,9 @@ test "no wheel ever crosses the line at the edge of the road" (seed: u32, cheat:
 test "the road bends twice, and the wind only swings where the road is seen to curve" (
   seed: u32,
   cheat: Rider,
+  stage: Stage,
 ) {
-  (_, frames) = filmed(seed, cheat)
+  (_, frames) = filmed(seed, cheat, stage)
   expect frames.count(frame => frame.scene.tilt == 0) == 2
   for at in 1..frames.size {
     scene = frames[at].scene
@@ -93,8 +114,9 @@ test "the road bends twice, and the wind only swings where the road is seen to c
 test "the riders are in the rota's order, and only the one with a mishap acts it" (
   seed: u32,
   cheat: Rider,
+  stage: Stage,
 ) {
-  (spells, frames) = filmed(seed, cheat)
+  (spells, frames) = filmed(seed, cheat, stage)
   for frame in frames {
     expect frame.scene.figures.map(figure => figure.rider) == spells[frame.spell].order
     mishap = if frame.troubled is some(at) { spells[at].mishap } else { none }
@@ -108,8 +130,8 @@ test "the riders are in the rota's order, and only the one with a mishap acts it
   }
 }
 
-test "landmarks keep to the verges, even in a bend" (seed: u32, cheat: Rider) {
-  (_, frames) = filmed(seed, cheat)
+test "landmarks keep to the verges, even in a bend" (seed: u32, cheat: Rider, stage: Stage) {
+  (_, frames) = filmed(seed, cheat, stage)
   for frame in frames {
     for prop in frame.scene.props {
       middle = prop.left + prop.landmark.width() / 2
@@ -124,8 +146,9 @@ test "landmarks keep to the verges, even in a bend" (seed: u32, cheat: Rider) {
 test "on a straight, no landmark is cut by the top or the bottom of the picture" (
   seed: u32,
   cheat: Rider,
+  stage: Stage,
 ) {
-  (spells, frames) = filmed(seed, cheat)
+  (spells, frames) = filmed(seed, cheat, stage)
   for frame in frames {
     is_straight = frame.scene.drops.all(drop => drop == 0)
     for prop in frame.scene.props {
@@ -137,8 +160,8 @@ test "on a straight, no landmark is cut by the top or the bottom of the picture"
   }
 }
 
-test "what a rider loses blows away downwind" (seed: u32, cheat: Rider) {
-  (_, frames) = filmed(seed, cheat)
+test "what a rider loses blows away downwind" (seed: u32, cheat: Rider, stage: Stage) {
+  (_, frames) = filmed(seed, cheat, stage)
   for at in 1..frames.size {
     if frames[at].troubled != frames[at - 1].troubled { continue }
     (some(was), some(now)) = (frames[at - 1].scene.litter, frames[at].scene.litter) else continue

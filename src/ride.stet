@@ -1,8 +1,10 @@
 // A whole ride, which can't exist unless it's a fair puzzle.
 import random
+import ./captions
 import ./film { Frame }
 import ./riders { Rider }
 import ./rota { Spell }
+import ./stage { Stage }
 
 // Each honest rider is seen in the wind at the front for at least this many frames.
 const honest_share = 14
@@ -40,6 +42,28 @@ pub fn Ride.new(seed: u32) -> Ride {
 
   // The rota only intends who takes the wind. This measures it in the scenes that will be printed.
   if not is_fair(frames, cheat) { panic("the rota dealt an unfair ride") }
+  Ride { cheat, spells, frames }
+}
+
+// A tour's first stage is the ride with the same number. Each of the others has random numbers of
+// its own, so that it says nothing about any other stage, of this tour or the next.
+pub fn Ride.for_stage(seed: u32, stage: Stage) -> Ride {
+  // After the first stage, counting captions doesn't single out the cheat.
+  claim stage == :first or any rider: Rider {
+    rider != result.cheat
+      and captions.mentions(result.spells, rider) == captions.mentions(result.spells, result.cheat)
+  }
+
+  if stage == :first { return Ride(seed) }
+  var rng = random.stream(seed, stage.number)
+  [cheat, double] = rng.sample(Rider.all, 2) else panic("there are six riders")
+  spells = rota.deal_with_double(edit rng, cheat, double, stage.barns)
+  frames = film.shoot(edit rng, spells)
+  if not is_fair(frames, cheat) { panic("the rota dealt an unfair ride") }
+  if captions.mentions(spells, double) != captions.mentions(spells, cheat) {
+    panic("the captions tell the cheat from the double")
+  }
+
   Ride { cheat, spells, frames }
 }
 

@@ -1,5 +1,3 @@
-import ./captions
-
 test "every seed gives a fair ride, and the same one each time" (seed: u32) {
   ride = Ride(seed)
   expect is_fair(ride.frames, ride.cheat)
@@ -26,8 +24,11 @@ test "the ride's number is no clue to the cheat" {
   }
 }
 
-test "the leader is in front, and the cheat is only ever in the wind behind somebody" (seed: u32) {
-  ride = Ride(seed)
+test "the leader is in front, and the cheat is only ever in the wind behind somebody" (
+  seed: u32,
+  stage: Stage,
+) {
+  ride = Ride.for_stage(seed, stage)
   for frame in ride.frames {
     figures = frame.scene.figures
     expect figures.all(other => other.x <= frame.leader().x)
@@ -62,4 +63,40 @@ test "the first 200 rides keep their tallies" {
   rides = List.filled_by(200, seed => Ride(u32(seed)))
   expect Rider.all.map(rider => rides.sum(ride => frames_in_wind(ride.frames, rider)))
     == [5224, 4991, 4957, 5366, 4760, 5212]
+}
+
+test "a tour's number fixes its stages, and the first is the ride with that number" (seed: u32) {
+  expect Ride.for_stage(seed, :first) == Ride(seed)
+  stage = each(Stage.second, Stage.third)
+  expect Ride.for_stage(seed, stage) == Ride.for_stage(seed, stage)
+}
+
+test "every stage of the first hundred tours, and of the last, is fair" {
+  (stage, length) = each((Stage.first, 120), (Stage.second, 128), (Stage.third, 144))
+  for seed in List.filled_by(100, seed => u32(seed)) + [4_294_967_295] {
+    outing = Ride.for_stage(seed, stage)
+    (frames, cheat) = (outing.frames, outing.cheat)
+    expect frames.size == length and frames_leading_in_wind(frames, cheat) == 0
+    for rider in Rider.all.filter(rider => rider != cheat) {
+      expect frames_leading_in_wind(frames, rider) >= 14
+      expect 2 * frames_in_wind(frames, cheat) < frames_in_wind(frames, rider)
+    }
+  }
+}
+
+test "one stage's cheat is no clue to another's, in that tour or the next" {
+  set_time_limit(120s)
+  tours =
+    List.filled_by(101, seed => Stage.all.map(stage => Ride.for_stage(u32(seed), stage).cheat))
+  expect tours.any(cheats => cheats[0] == cheats[1] or cheats[1] == cheats[2])
+  expect tours.any(cheats => Set.of(cheats).size == 3)
+
+  // By chance, any two of these six stages have the same cheat about 17 times in 100.
+  pairs = List.filled_by(100, at => tours[at] + tours[at + 1])
+  for later in 0..6 {
+    expect Set.of(pairs.map(cheats => cheats[later])).size == 6
+    for earlier in 0..later {
+      expect 5 <= pairs.count(cheats => cheats[earlier] == cheats[later]) <= 33
+    }
+  }
 }

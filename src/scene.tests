@@ -1,5 +1,6 @@
 import ./ride { Ride }
 import ./rota
+import ./stage { Stage }
 import ./wind { Point }
 
 const ada = Figure { rider: :ada, x: 50, y: 8 }
@@ -26,7 +27,12 @@ test "a barn shelters the front only from the windward verge" {
     == (verge == :lower)
 }
 
-type FrameNumber = Int where 0 <= it < 120
+type FrameNumber = Int where 0 <= it < 144
+
+fn any_scene(seed: u32, stage: Stage, at: FrameNumber) -> Scene {
+  outing = Ride.for_stage(seed, stage)
+  outing.frames[at % outing.frames.size].scene
+}
 
 // These are listed afresh, so that a wedge which the scene forgets, or makes up, is noticed.
 fn casters(scene: Scene) -> List<Obstacle> {
@@ -75,9 +81,10 @@ fn expect_bare_just_where_sheltered(scene: Scene) {
 
 test "in any frame, the paper is bare just where a rider would be counted as sheltered" (
   seed: u32,
+  stage: Stage,
   at: FrameNumber,
 ) {
-  expect_bare_just_where_sheltered(Ride(seed).frames[at].scene)
+  expect_bare_just_where_sheltered(any_scene(seed, stage, at))
 }
 
 test "the paper agrees with the count all through a bend, and behind a barn" {
@@ -107,9 +114,10 @@ test "the strokes that are printed slant the same way as the wedges" (at: FrameN
 
 test "in any frame, the road is printed between its edges, with fields on each side" (
   seed: u32,
+  stage: Stage,
   at: FrameNumber,
 ) {
-  scene = Scene { ..Ride(seed).frames[at].scene, figures: [], props: [], litter: none }
+  scene = Scene { ..any_scene(seed, stage, at), figures: [], props: [], litter: none }
   for y, row in scene.draw().rows {
     for x, cell in row {
       (upper, lower) = scene.edges(x)
@@ -123,9 +131,10 @@ test "in any frame, the road is printed between its edges, with fields on each s
 
 test "in any frame, a rider sweats just when they're in the wind and have no mishap" (
   seed: u32,
+  stage: Stage,
   at: FrameNumber,
 ) {
-  scene = Ride(seed).frames[at].scene
+  scene = any_scene(seed, stage, at)
   picture = scene.draw().print(:plain)
   for figure in scene.figures {
     expect picture.contains("°'{figure.rider.title}")
