@@ -30,7 +30,11 @@ pub fn last_kilometer(outing: Ride) -> List<Panel> {
     } else if frame < stranded_frames + mutiny_frames {
       lines = (
         "{name} waves the next rider through.",
-        "Sadly, {name}'s old trouble turns out to be catching.",
+        if excuse is none {
+          "Sadly, all five are waiting for a barn."
+        } else {
+          "Sadly, {name}'s old trouble turns out to be catching."
+        },
       )
       Panel {
         scene: on_home_straight(frame, mutiny(order, excuse, frame - stranded_frames)),
@@ -46,12 +50,10 @@ pub fn last_kilometer(outing: Ride) -> List<Panel> {
   })
 }
 
-// The first excuse that the cheat used.
-fn own_excuse(outing: Ride) -> Excuse {
+// The first excuse that the cheat used. One who had three barns needed none.
+fn own_excuse(outing: Ride) -> Excuse? {
   mishaps = outing.spells.filter_map(spell => spell.mishap)
-  own = mishaps.first_where(mishap => mishap.rider == outing.cheat)
-    else panic("a cheat has excuses")
-  own.excuse
+  mishaps.first_where(mishap => mishap.rider == outing.cheat)?.excuse
 }
 
 fn on_home_straight(frame: Int, take figures: List<Figure>) -> Scene {
@@ -66,13 +68,13 @@ fn on_home_straight(frame: Int, take figures: List<Figure>) -> Scene {
   scene
 }
 
-// One after another, the five are struck by the same mishap.
-fn mutiny(order: [Rider], excuse: Excuse, step: Int) -> List<Figure> {
+// One after another, the five are struck by the same mishap, or else look about for a barn.
+fn mutiny(order: [Rider], excuse: Excuse?, step: Int) -> List<Figure> {
   var figures = line.formed(order, full_tilt)
   figures[0].cry = :ahead("Anyone?")
   for edit figure in figures[1..min(2 + step, figures.size)] {
-    figure.pose = excuse.pose
-    figure.cry = :ahead(excuse.cry)
+    figure.pose = excuse?.pose else :flailing
+    figure.cry = :ahead(excuse?.cry else "No barn?")
   }
 
   figures

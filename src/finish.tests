@@ -1,3 +1,5 @@
+import ./stage { Stage }
+
 // Checks that the cheat is in the wind, and that all six can be seen whole.
 fn expect_comeuppance(panel: Panel, cheat: Rider) {
   expect panel.scene.is_exposed(panel.scene.figure(cheat))
@@ -6,7 +8,7 @@ fn expect_comeuppance(panel: Panel, cheat: Rider) {
 }
 
 test "the cheat takes the wind for the whole last kilometer, and is the last over the line" {
-  outing = Ride(u32(each(0..6)))
+  outing = Ride.for_stage(u32(each(0..6)), each(Stage.first, Stage.third))
   panels = last_kilometer(outing)
   for panel in panels { expect_comeuppance(panel, outing.cheat) }
 
@@ -24,4 +26,11 @@ test "the five are struck by an excuse that the cheat used" (seed: u32) {
     .flat_map(panel => panel.scene.figures[1..].filter_map(figure => figure.cry))
 
   expect copied.size > 0 and copied.all(cry => used.has(cry))
+}
+
+test "stage 3's cheat made no excuse to copy, so the five wait for a barn" (seed: u32) {
+  panels = last_kilometer(Ride.for_stage(seed, :third))
+  cries = panels.flat_map(panel => panel.scene.figures[1..].filter_map(figure => figure.cry))
+  expect cries.size > 0 and cries.all(cry => cry == :ahead("No barn?"))
+  expect panels.all(panel => not panel.lines.1.contains("old trouble"))
 }
