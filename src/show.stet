@@ -8,6 +8,7 @@ import ./plate { Plate }
 import ./ride { Ride }
 import ./riders { Figure, Rider }
 import ./rota { Spell }
+import ./stage { Stage }
 import ./wind { Obstacle }
 
 // `beats` is how many frames' time the sheet is left to be looked at.
@@ -31,17 +32,7 @@ pub fn framed(heading: Str, picture: Plate) -> Plate {
 pub fn title(seed: u32) -> Sheet {
   claim result.has_no_vermilion()
 
-  name = "W H O   S K I P P E D   T H E I R   T U R N"
-  sign = Obstacle { left: 28, top: 2, width: name.size + 4, height: 3, reach: 40 }
-  var picture = Plate(10)
-  grain.cut(edit picture, wind.full_tilt, 0, [sign])
-  for y, words in ["", "  {name}", ""] {
-    invariant picture.lacks(:vermilion)
-
-    picture.write(sign.left, sign.top + y, words.pad_end(sign.width), :paper, :black)
-  }
-
-  var block = framed("Ride {seed}", picture)
+  var block = framed("Ride {seed}", signboard(10))
   block.add_line("")
   block.add_line("Six riders share the work in a gale. Whoever is in front takes the wind, and")
   block.add_line("the rest shelter in the bare paper behind. One of them is a cheat.")
@@ -50,6 +41,40 @@ pub fn title(seed: u32) -> Sheet {
   block.add_line("minute to notice who is never seen sweating at the front.")
   block.add_plate(lineup())
   Sheet { block, beats: 20 }
+}
+
+pub fn stage_title(seed: u32, stage: Stage) -> Sheet {
+  claim result.has_no_vermilion()
+
+  var block = framed("Tour {seed}, {stage.label()}: {stage.title}", signboard(9))
+  block.add_line("")
+  block.add_line("Six riders share the work in a gale. Whoever is in front takes the wind, and")
+  block.add_line("the rest shelter in the bare paper behind. Each stage draws its cheat afresh.")
+  block.add_line("Notice who is never seen sweating at the front.")
+  block.add_line("")
+  block.add_line(
+    "{stage.stake} points are at stake. For a second look, type \"again\" at the question."
+  )
+  block.add_line("You get one a stage, and it halves the points.")
+  block.add_plate(lineup())
+  Sheet { block, beats: 20 }
+}
+
+// The game's name, on a sign that stands in the wind.
+fn signboard(height: Size) -> Plate {
+  claim result.rows.size == height and result.lacks(:vermilion)
+
+  name = "W H O   S K I P P E D   T H E I R   T U R N"
+  sign = Obstacle { left: 28, top: 2, width: name.size + 4, height: 3, reach: 40 }
+  var picture = Plate(height)
+  grain.cut(edit picture, wind.full_tilt, 0, [sign])
+  for y, words in ["", "  {name}", ""] {
+    invariant picture.lacks(:vermilion)
+
+    picture.write(sign.left, sign.top + y, words.pad_end(sign.width), :paper, :black)
+  }
+
+  picture
 }
 
 // The six riders side by side, each above the name of their color.
@@ -67,12 +92,12 @@ fn lineup() -> Plate {
 }
 
 // This isn't told who the cheat is, so it can't print them any differently.
-pub fn first_viewing(spells: [Spell], frames: [Frame]) -> List<Sheet> {
+pub fn first_viewing(spells: [Spell], frames: [Frame], stage: Stage? = none) -> List<Sheet> {
   claim every sheet in result { sheet.has_no_vermilion() }
 
   frames.map(frame => {
     (front, mishap) = captions.commentary(spells, frame)
-    var block = framed(heading("The ride", frame, frames.size), frame.scene.draw())
+    var block = framed(heading("The ride", stage, frame, frames.size), frame.scene.draw())
     block.add_line(front)
     block.add_line(mishap)
     Sheet { block }
@@ -118,10 +143,10 @@ pub fn verdict(outing: Ride, judged: Verdict) -> Sheet {
   Sheet { block, beats: 10 }
 }
 
-pub fn replay(outing: Ride) -> List<Sheet> {
+pub fn replay(outing: Ride, stage: Stage? = none) -> List<Sheet> {
   outing.frames.map(frame => {
     picture = frame.scene.draw_exposing(outing.cheat)
-    var block = framed(heading("The replay", frame, outing.frames.size), picture)
+    var block = framed(heading("The replay", stage, frame, outing.frames.size), picture)
     (front, mishap) = captions.hindsight(outing.spells, frame, outing.cheat)
     for at, caption in [front, mishap] {
       invariant block.rows.size == 1 + picture.rows.size + at
@@ -172,7 +197,8 @@ pub fn colophon(seed: u32) -> Sheet {
   Sheet { block, beats: 0 }
 }
 
-fn heading(name: Str, frame: Frame, count: Int) -> Text {
+fn heading(name: Str, stage: Stage?, frame: Frame, count: Int) -> Text {
+  start = name.pad_end(33) + (stage?.label() else "")
   number = "frame {frame.scene.frame + 1} of {count}"
-  name.pad_end(plate.width - 2 - number.size) + number
+  start.pad_end(plate.width - 2 - number.size) + number
 }

@@ -9,7 +9,8 @@ test "the title and each frame are 23 rows, and have no vermilion before the acc
 }
 
 test "the replay is the very same ride, but for the ink on the cheat" {
-  outing = Ride(u32(each(0..4)))
+  set_time_limit(120s)
+  outing = Ride.for_stage(u32(each(0..4)), each(Stage.all))
   first = first_viewing(outing.spells, outing.frames)
   again = replay(outing)
   expect again.size == first.size
@@ -87,4 +88,33 @@ test "the question shows each rider in their jersey, above a color that accuses 
 test "the reckoning has only the cheat in vermilion" {
   rows = reckoning(Ride(u32(each(0..4)))).block.rows[2..8]
   expect rows.map(row => row[1].ground == :vermilion) == [false, false, false, false, false, true]
+}
+
+fn lines_of(sheet: Sheet) -> List<Text> { sheet.block.print(:plain).lines().map(line => "{line}") }
+
+test "a stage's title has its name, the tour, the stake and the second look, and no dodge" {
+  (stage, top, stake) = each(
+    (Stage.first, "Stage 1 of 3: The Turnip Flats", 2),
+    (Stage.second, "Stage 2 of 3: The Long Dike", 4),
+    (Stage.third, "Stage 3 of 3: Cape Regret", 6),
+  )
+
+  lines = lines_of(stage_title(4_294_967_295, stage))
+  expect lines.size == 23 and lines[0] == " Tour 4294967295, {top}"
+  words = lines.join("\n")
+  expect words.contains(" {stake} points are at stake.") and words.contains(`type "again"`)
+  expect ["barn", "mishap", "excuse", "double"].all(hint => not words.lower_ascii().contains(hint))
+}
+
+test "stage 1 is the ride itself, with the stage in each frame's heading" {
+  outing = Ride(7)
+  alone = first_viewing(outing.spells, outing.frames) + replay(outing)
+  staged = first_viewing(outing.spells, outing.frames, :first) + replay(outing, :first)
+  expect staged.size == 240
+  for at, sheet in staged {
+    expect sheet.block.rows[1..] == alone[at].block.rows[1..]
+    top = lines_of(sheet)[0]
+    expect top.contains("Stage 1 of 3")
+    expect top.replace("Stage 1 of 3", " ".repeat(12)) == lines_of(alone[at])[0]
+  }
 }
