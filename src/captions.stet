@@ -43,6 +43,24 @@ pub fn hindsight(spells: [Spell], frame: Frame, cheat: Rider) -> (Caption, Capti
   (front_in_hindsight(spells, frame, cheat), mishap_in_hindsight(spells, frame, cheat))
 }
 
+// `frame` is where it begins, counting from 1 as the headings do.
+pub data Dodge { frame: Int, text: Text }
+
+// The replay's captions of the cheat's dodges, in order.
+pub fn dodges(spells: [Spell], frames: [Frame], cheat: Rider) -> List<Dodge> {
+  var found = List<Dodge>()
+  for frame in frames {
+    (front, trouble) = hindsight(spells, frame, cheat)
+    for caption in [front, trouble] {
+      if caption.is_dodge and found.all(earlier => earlier.text != caption.text) {
+        found.push(Dodge { frame: frame.scene.frame + 1, text: caption.text })
+      }
+    }
+  }
+
+  found
+}
+
 fn front_in_hindsight(spells: [Spell], frame: Frame, cheat: Rider) -> Caption {
   spell = spells[frame.spell]
   name = spell.leader().title

@@ -8,6 +8,7 @@ import ./plate { Plate }
 import ./ride { Ride }
 import ./riders { Figure, Rider }
 import ./rota { Spell }
+import ./score { Outcome, Scorecard }
 import ./stage { Stage }
 import ./wind { Obstacle }
 
@@ -124,17 +125,7 @@ pub fn question_again() -> Sheet {
 pub fn verdict(outing: Ride, judged: Verdict) -> Sheet {
   cheat = outing.cheat.title
   var block = framed("The verdict", Plate(1))
-  match judged {
-    :caught => block.add_line("Quite right. {cheat} is shocked, and not at all out of breath.")
-    :wronged(rider) => {
-      turns = outing.spells.count(spell => spell.leader() == rider and spell.stretch != :barn)
-      block.add_line(
-        "Wrong. {rider.title} took {turns} turns in the wind, and is too tired to be hurt."
-      )
-    }
-    :no_charge => block.add_line("You name nobody, which suits one rider very well.")
-  }
-
+  block.add_line(ruling(outing, judged))
   block.add_line(
     "It was {cheat}. Here is the same ride again, with {cheat} in vermilion.",
     :vermilion,
@@ -142,6 +133,44 @@ pub fn verdict(outing: Ride, judged: Verdict) -> Sheet {
   block.add_line("")
   Sheet { block, beats: 10 }
 }
+
+fn ruling(outing: Ride, judged: Verdict) -> Text {
+  match judged {
+    :caught => "Quite right. {outing.cheat.title} is shocked, and not at all out of breath."
+    :wronged(rider) => {
+      turns = outing.spells.count(spell => spell.leader() == rider and spell.stretch != :barn)
+      "Wrong. {rider.title} took {turns} turns in the wind, and is too tired to be hurt."
+    }
+    :no_charge => "You name nobody, which suits one rider very well."
+  }
+}
+
+pub fn stage_verdict(outing: Ride, outcome: Outcome) -> Sheet {
+  var block = framed(with_stage("The verdict", outcome.stage), Plate(1))
+  block.add_line(ruling(outing, outcome.verdict()))
+  block.add_line("It was {outing.cheat.title}. You earn {points(outcome)}.", :vermilion)
+  block.add_line("")
+  dodges = captions.dodges(outing.spells, outing.frames, outing.cheat)
+  if dodges.size != 3 { panic("a cheat dodges three turns") }
+
+  // The longest caption leaves no room on its line for the frame.
+  for dodge in dodges {
+    block.add_line(dodge.text)
+    block.add_line("         It begins at frame {dodge.frame}.", :indigo)
+  }
+
+  block.add_line("")
+  block.add_plate(choice().block)
+  Sheet { block, beats: 0 }
+}
+
+pub fn choice() -> Sheet {
+  var block = Plate(0)
+  block.add_line("Type replay, next or stop.")
+  Sheet { block, beats: 0 }
+}
+
+fn points(outcome: Outcome) -> Text { outcome.points().with_noun("point", "points") }
 
 pub fn replay(outing: Ride, stage: Stage? = none) -> List<Sheet> {
   outing.frames.map(frame => {
@@ -197,8 +226,37 @@ pub fn colophon(seed: u32) -> Sheet {
   Sheet { block, beats: 0 }
 }
 
+pub fn standings(seed: u32, card: Scorecard) -> Sheet {
+  var block = framed("The standings", Plate(1))
+  for at, stage in Stage.all {
+    account = card.outcomes.get(at).map(outcome => standing(outcome)) else "not ridden"
+    block.add_line("Stage {stage.number}: {account}")
+  }
+
+  block.add_line("")
+  block.add_line("Total: {card.total()} of {score.perfect}")
+  block.add_line(remark(card.total()))
+  block.add_line("")
+  block.add_line("To set this tour for a friend, use --tour --ride {seed}", :paper, :black)
+  Sheet { block, beats: 0 }
+}
+
+fn standing(outcome: Outcome) -> Text {
+  accused = outcome.accused?.title else "nobody"
+  looks = if outcome.looked_twice { "twice" } else { "once" }
+  "{outcome.cheat.title} cheated. You looked {looks} and accused {accused}, for {points(outcome)}."
+}
+
+table remark(total: Int) -> Str {
+  0      => "The cheats hope that you are free again next year."
+  1..=5  => "You noticed something, which is more than the officials did."
+  6..=11 => "The cheats regard you as an inconvenience."
+  else   => "Nothing gets past you. You will not be invited back."
+}
+
+fn with_stage(name: Str, stage: Stage?) -> Text { name.pad_end(33) + (stage?.label() else "") }
+
 fn heading(name: Str, stage: Stage?, frame: Frame, count: Int) -> Text {
-  start = name.pad_end(33) + (stage?.label() else "")
   number = "frame {frame.scene.frame + 1} of {count}"
-  start.pad_end(plate.width - 2 - number.size) + number
+  with_stage(name, stage).pad_end(plate.width - 2 - number.size) + number
 }

@@ -118,3 +118,58 @@ test "stage 1 is the ride itself, with the stage in each frame's heading" {
     expect top.replace("Stage 1 of 3", " ".repeat(12)) == lines_of(alone[at])[0]
   }
 }
+
+test "a stage's verdict has the points, and each dodge with its frame" {
+  outcome = Outcome { stage: :first, cheat: :eli, accused: :eli, looked_twice: false }
+  expect lines_of(stage_verdict(Ride(7), outcome)) == [
+    " The verdict                      Stage 1 of 3",
+    "",
+    " Quite right. Eli is shocked, and not at all out of breath.",
+    " It was Eli. You earn 2 points.",
+    "",
+    " Dodge 1: Eli loses a cap, at the third attempt.",
+    "          It begins at frame 37.",
+    " Dodge 2: Eli hears a noise in the chain, audible only from second place.",
+    "          It begins at frame 69.",
+    " Dodge 3: Eli leads heroically for the exact length of a barn.",
+    "          It begins at frame 113.",
+    "",
+    " Type replay, next or stop.",
+  ]
+}
+
+test "a verdict's dodges begin where the cheat first leads or cries out" (seed: u32, stage: Stage) {
+  outing = Ride.for_stage(seed, stage)
+  cheat = outing.cheat
+  is_dodging = [false] + outing.frames.map(frame => {
+    frame.leader().rider == cheat or frame.scene.figure(cheat).cry is not none
+  })
+
+  starts = List
+    .filled_by(outing.frames.size, at => at + 1)
+    .filter(at => is_dodging[at] and not is_dodging[at - 1])
+  lines =
+    lines_of(stage_verdict(outing, Outcome { stage, cheat, accused: none, looked_twice: false }))
+  expect [lines[6], lines[8], lines[10]] == starts.map(at => "          It begins at frame {at}.")
+  expect lines.count(line => line.ends_with("length of a barn.")) == Int(stage) + 1
+}
+
+test "the standings say how each stage was called, and nothing of one that wasn't ridden" {
+  var card = Scorecard()
+  card.record(Outcome { stage: :first, cheat: :eli, accused: :eli, looked_twice: true })
+  card.record(Outcome { stage: :second, cheat: :cor, accused: :ada, looked_twice: false })
+  expect lines_of(standings(4_294_967_295, card)) == [
+    " The standings",
+    "",
+    " Stage 1: Eli cheated. You looked twice and accused Eli, for 1 point.",
+    " Stage 2: Cor cheated. You looked once and accused Ada, for 0 points.",
+    " Stage 3: not ridden",
+    "",
+    " Total: 1 of 12",
+    " You noticed something, which is more than the officials did.",
+    "",
+    " To set this tour for a friend, use --tour --ride 4294967295",
+  ]
+}
+
+expect remark(each(0..=12)).char_count() <= 78
