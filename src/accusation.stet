@@ -1,4 +1,4 @@
-// Reads the player's accusation, and judges it.
+// Reads the player's accusation, and judges it. A tour's commands are read in the same way.
 import unicode
 import ./riders { Rider }
 
@@ -6,9 +6,17 @@ import ./riders { Rider }
 pub fn read(line: [u8]) -> Rider? {
   // Bytes that can't be decoded might be a word.
   typed = try line.utf8()
-  spaced = only_words(without_keys(typed).lower_ascii())
+  spaced = as_words(typed)
   named_by(spaced.words().list()) else by_initial(typed.lower_ascii())
 }
+
+pub type Command = again | replay | next | stop
+
+// Returns the command that is the line's one word.
+pub fn read_command(line: [u8]) -> Command? { Command.from_name(as_words(try line.utf8()).trim()) }
+
+// Returns the words in lower case, with only spaces around them.
+fn as_words(typed: Str) -> Text { only_words(without_keys(typed).lower_ascii()) }
 
 fn named_by(words: [Str]) -> Rider? {
   // A rider is accused just when there's a word, and every word is their name or color.

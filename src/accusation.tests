@@ -149,4 +149,19 @@ test "any key, even Escape itself, keeps two names apart and accuses nobody alon
   expect (read("Dot{key}{name}") is none) == (rider != :dot)
 }
 
-test "no line can crash the reader" (line: List<u8>) { _ = read(line) }
+test "no line can crash the reader" (line: List<u8>) { _ = (read(line), read_command(line)) }
+
+test "a command is read whatever the capitals, spaces and punctuation, and accuses nobody" {
+  command = each(Command.all)
+  word = command.name
+  line = each("{word}", " {word.upper_ascii()}!\t", "“{word}…”", "\u{1b}[A{word}")
+  expect read_command(line) == command and read(line) == none
+}
+
+test "a command has to be the line's one word" {
+  word = each(Command.all).name
+  line =
+    each("{word} Eli", "{word} {word}", "{word} 2", "{word}é", "don't {word}", "{word[..1]}", "")
+  expect read_command(line) == none
+  expect read_command(concat([word, [' ', 0xff]])) == none
+}

@@ -10,7 +10,9 @@ import ./finish
 import ./revenge
 import ./ride { Ride }
 import ./riders { Figure, Rider }
+import ./score { Outcome, Scorecard }
 import ./show { Sheet }
+import ./stage { Stage }
 
 // Until the player has answered, or the input has ended, no sheet has any vermilion.
 claim before Press.print(_, sheets) {
@@ -25,6 +27,7 @@ claim before Figure.brand(_, _, _) { hear_accusation returned _ }
 // Six cyclists take turns in the wind. Watch for a minute, and name the one who doesn't.
 data Options {
   ride: u32?,                  // the number of a ride to see again (default: a new one)
+  tour: Bool,                  // play three stages for a score, with --ride as the tour's number
   frame_time: Duration?,       // how long each frame stays (default: 500ms, or 0s in a pipe)
   color: ColorChoice = :auto,  // when to print in color
 }
@@ -53,14 +56,13 @@ fn Press.print(self, sheets: [Sheet]) {
 }
 
 // Asks until a line accuses a rider. Returns none if the input ends first.
-fn hear_accusation(press: Press) -> Rider? {
+fn hear_accusation(press: Press, edit input: io.Reader) -> Rider? {
   // It gives up only when the input ends, and accuses only the rider who was read from a line.
   claim if succeeds and result is none { last io.Reader.read_line returned none }
   claim if succeeds and result is not none {
     last accusation.read returned named and named == result
   }
 
-  var input = io.stdin()
   press.print([show.question()])
   loop {
     if accusation.read(try input.read_line()) is some(rider) { return rider }
@@ -80,7 +82,7 @@ fn play(press: Press, seed: u32) {
   }
 
   claim before show.replay(outing) { last Ride.new returned dealt and outing == dealt }
-  claim before hear_accusation(_) { show.first_viewing returned _ }
+  claim before hear_accusation(_, _) { show.first_viewing returned _ }
   claim if succeeds { show.verdict called and show.replay called }
 
   // The verdict is laid out as right just when the player accused that ride's cheat.
@@ -94,15 +96,65 @@ fn play(press: Press, seed: u32) {
   ride = Ride(seed)
   press.print([show.title(seed)])
   press.print(show.first_viewing(ride.spells, ride.frames))
-  verdict = accusation.judge(hear_accusation(press), ride.cheat)
+  var input = io.stdin()
+  verdict = accusation.judge(hear_accusation(press, edit input), ride.cheat)
   press.print([show.verdict(ride, verdict)])
   press.print(show.replay(ride))
   press.print([show.reckoning(ride)])
+  print_finish(press, seed, ride)
+  press.print([show.colophon(seed)])
+}
+
+fn print_finish(press: Press, seed: u32, ride: Ride) {
   press.print(show.epilogue("The last kilometer", finish.last_kilometer(ride), ride.cheat))
   press.print(
     show.epilogue("The prize-giving", revenge.for_ride(seed).panels(ride.cheat), ride.cheat)
   )
-  press.print([show.colophon(seed)])
+}
+
+fn play_tour(press: Press, seed: u32) {
+  var input = io.stdin(), card = Scorecard()
+  for stage in Stage.all {
+    (outcome, goes_on) = play_stage(press, edit input, seed, stage)
+    card.record(outcome)
+    if not goes_on { break }
+  }
+
+  press.print([show.standings(seed, card)])
+}
+
+// Returns how the stage was called, and whether the player chose to go on.
+fn play_stage(press: Press, edit input: io.Reader, seed: u32, stage: Stage) -> (Outcome, Bool) {
+  ride = Ride.for_stage(seed, stage)
+  press.print([show.stage_title(seed, stage)])
+  press.print(show.first_viewing(ride.spells, ride.frames, stage))
+  accused = hear_accusation(press, edit input)
+  outcome = Outcome { stage, cheat: ride.cheat, accused, looked_twice: false }
+  press.print([show.stage_verdict(ride, outcome)])
+
+  // If nobody is accused, the input has ended. A terminal would wait for more if it were read
+  // again.
+  goes_on = accused is not none and hear_choice(press, edit input, ride, stage)
+  if goes_on and stage == :third { print_finish(press, seed, ride) }
+  (outcome, goes_on)
+}
+
+// Shows the replay as often as it's asked for. Returns whether the player chose to go on.
+fn hear_choice(press: Press, edit input: io.Reader, ride: Ride, stage: Stage) -> Bool {
+  loop {
+    line = input.read_line() else return false
+    match accusation.read_command(line) {
+      some(:next) => return true
+      some(:stop) => return false
+      some(:replay) => {
+        press.print(show.replay(ride, stage))
+        press.print([show.reckoning(ride)])
+      }
+      some(:again) | none => {}
+    }
+
+    press.print([show.choice()])
+  }
 }
 
 fn main() -> u8 {
@@ -111,7 +163,8 @@ fn main() -> u8 {
 
   // A chosen seed is kept short enough to pass on to a friend.
   seed = options.ride else u32(Random.below(1_000_000))
-  play(Press { support: color_support(options.color), frame_time }, seed) catch e {
+  press = Press { support: color_support(options.color), frame_time }
+  (if options.tour { play_tour(press, seed) } else { play(press, seed) }) catch e {
     // A reader that has seen enough, such as `head`, needs no message.
     if e is io.Error { reason: :closed, .. } { return 141 }
     return io.report(1, "skipped: {e}")

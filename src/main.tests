@@ -213,14 +213,15 @@ test "a line typed during the ride waits, and is read as the answer" with scenar
 }
 
 test "a reader that goes away ends the game quietly" with scenarios {
+  command = each("", "--tour")
   with_game(() => {
-    game = start_command("")
+    game = start_command(command)
     game.close_output()
     expect game.wait_for_exit(1m) == 141 and game.stderr() == ""
   })
 }
 
-// The rest of these tests look only at what's printed. These rides end with different revenges.
+// The next tests look only at what's printed. These rides end with different revenges.
 fn each_ride() -> u32 { u32(each(7, 999_999, 4_294_967_294)) }
 
 fn printed(seed: u32, answer: Str = "") -> Text {
@@ -399,5 +400,108 @@ test "the revenge is taken on the cheat, and the last line has the ride's number
 
     expect output.contains(["weathervane", "windbreak", "umbrella"][Int(seed) % 3])
     expect output.lines().last()?.contains(" --ride {seed} ") == true
+  })
+}
+
+// The rest are tests of a tour.
+const choice = "Type replay, next or stop."
+
+fn cheat_of(stage: Stage) -> Text { Ride.for_stage(7, stage).cheat.title }
+
+// Plays tour 7 with these lines, after which the input ends.
+fn toured(lines: [Text], options: Str = "") -> Text {
+  played = run_command("--tour --ride 7 {options}", input: lines.map(line => "{line}\n").join(""))
+  expect played.exit_code == 0 and played.stderr == ""
+  played.stdout
+}
+
+test "stop goes straight to the standings" with scenarios {
+  with_game(() => {
+    output = toured(["eli", "stop", "next"])
+    expect output.count(" The ride ") == 120 and output.count("Stage 1 of 3") == 1 + 120 + 1
+    expect output.contains("Quite right.") and output.contains("You earn 2 points.")
+    expect output.cut_text("{choice}\n").1 == """
+       The standings
+
+       Stage 1: Eli cheated. You looked once and accused Eli, for 2 points.
+       Stage 2: not ridden
+       Stage 3: not ridden
+
+       Total: 2 of 12
+       You noticed something, which is more than the officials did.
+
+       To set this tour for a friend, use --tour --ride 7
+
+      """
+    expect not output.contains("The replay") and not output.contains("The prize-giving")
+  })
+}
+
+test "a tour with no input accuses nobody, and stops after stage 1" with scenarios {
+  with_game(() => {
+    output = toured([])
+    expect output.count(" The ride ") == 120 and output.count("not ridden") == 2
+    expect output.contains("You name nobody") and output.contains("It was Eli.")
+    expect output.contains("accused nobody, for 0 points.") and output.contains("Total: 0 of 12")
+  })
+}
+
+test "a whole tour ends with its ride's revenge, taken on stage 3's cheat" with scenarios {
+  set_time_limit(120s)
+  (second, third) = (cheat_of(:second), cheat_of(:third))
+  (first, total) = each(("eli", 12), ("ada", 10))
+  with_game(() => {
+    output = toured([first, "next", second, "next", third, "next"])
+    expect output.count(" The ride ") == 120 + 128 + 144 and output.count(" The verdict ") == 3
+    ending = output.split_text(choice).last() else panic("there's a choice")
+    expect output.count(" The last kilometer") == 30 and output.count(" The prize-giving") == 14
+    expect ending.count("The candles need a windbreak, and it is {third}'s turn.") == 14
+    expect ending.contains("{third} is sixth.")
+    expect ending.lines().last_items(4)[0] == " Total: {total} of 12"
+  })
+}
+
+test "a tour that's stopped after stage 3 has no finish" with scenarios {
+  set_time_limit(120s)
+  last = each("stop", "")
+  with_game(() => {
+    output = toured(["eli", "next", cheat_of(:second), "next", cheat_of(:third), last])
+    expect output.contains("Total: 12 of 12") and not output.contains("The last kilometer")
+  })
+}
+
+test "a tour's number brings it back" with scenarios {
+  with_game(() => {
+    first = run_command("--tour").stdout
+    number = first.words().last() else panic("the last line has a number")
+    expect run_command("--tour --ride {number}").stdout == first
+  })
+}
+
+test "a stage reveals nothing until its own accusation" with scenarios {
+  set_time_limit(120s)
+  with_game(() => {
+    game = start_command("--tour --ride 7 --color always")
+    for stage in Stage.all {
+      _ = tasks.sleep(1h)
+      output = game.stdout()
+      so_far = output.cut_text("Tour 7, Stage {Int(stage) + 1} of 3").1 else panic("it has begun")
+      expect so_far.contains("Who skipped their turn?") and not spectator.has_vermilion(so_far)
+      expect not so_far.contains("It was") and not so_far.contains("Dodge")
+      game.type_text("ada\nnext\n")
+    }
+
+    expect game.wait_for_exit(1m) == 0
+  })
+}
+
+test "a player who only watches the front catches the cheat of every stage" with scenarios {
+  set_time_limit(120s)
+  with_game(() => {
+    output = toured(["ada", "next", "ada", "next"], "--color always")
+    pages = spectator.pages(output, "The ride")
+    for at, viewing in [pages[..120], pages[120..248], pages[248..]] {
+      expect spectator.suspects(viewing).map(rider => "{rider.title}") == [cheat_of(Stage.all[at])]
+    }
   })
 }
