@@ -55,19 +55,41 @@ fn Press.print(self, sheets: [Sheet]) {
   }
 }
 
-// Asks until a line accuses a rider. Returns none if the input ends first.
-fn hear_accusation(press: Press, edit input: io.Reader) -> Rider? {
+// Only a tour's stages offer one.
+type SecondLook = not_offered | unused | used
+
+// Asks until a line accuses a rider, and prints `viewing` again if the player takes a second look.
+// Returns none if the input ends first.
+fn hear_accusation(
+  press: Press,
+  edit input: io.Reader,
+  viewing: [Sheet],
+  edit look: SecondLook,
+) -> Rider? {
   // It gives up only when the input ends, and accuses only the rider who was read from a line.
   claim if succeeds and result is none { last io.Reader.read_line returned none }
   claim if succeeds and result is not none {
     last accusation.read returned named and named == result
   }
 
-  press.print([show.question()])
+  press.print([show.question(look == :unused)])
   loop {
-    if accusation.read(try input.read_line()) is some(rider) { return rider }
-    press.print([show.question_again()])
+    line = try input.read_line()
+    if accusation.read(line) is some(rider) { return rider }
+    if look == :not_offered or accusation.read_command(line) != :again {
+      press.print([show.question_again(look == :unused)])
+    } else if look == :used {
+      press.print([show.no_third_look()])
+    } else {
+      look = :used
+      look_again(press, viewing)
+    }
   }
+}
+
+fn look_again(press: Press, viewing: [Sheet]) {
+  press.print(viewing)
+  press.print([show.question()])
 }
 
 fn play(press: Press, seed: u32) {
@@ -82,7 +104,7 @@ fn play(press: Press, seed: u32) {
   }
 
   claim before show.replay(outing) { last Ride.new returned dealt and outing == dealt }
-  claim before hear_accusation(_, _) { show.first_viewing returned _ }
+  claim before hear_accusation(_, _, _, _) { show.first_viewing returned _ }
   claim if succeeds { show.verdict called and show.replay called }
 
   // The verdict is laid out as right just when the player accused that ride's cheat.
@@ -95,9 +117,10 @@ fn play(press: Press, seed: u32) {
 
   ride = Ride(seed)
   press.print([show.title(seed)])
-  press.print(show.first_viewing(ride.spells, ride.frames))
-  var input = io.stdin()
-  verdict = accusation.judge(hear_accusation(press, edit input), ride.cheat)
+  viewing = show.first_viewing(ride.spells, ride.frames)
+  press.print(viewing)
+  var input = io.stdin(), look = SecondLook.not_offered
+  verdict = accusation.judge(hear_accusation(press, edit input, viewing, edit look), ride.cheat)
   press.print([show.verdict(ride, verdict)])
   press.print(show.replay(ride))
   press.print([show.reckoning(ride)])
@@ -127,9 +150,11 @@ fn play_tour(press: Press, seed: u32) {
 fn play_stage(press: Press, edit input: io.Reader, seed: u32, stage: Stage) -> (Outcome, Bool) {
   ride = Ride.for_stage(seed, stage)
   press.print([show.stage_title(seed, stage)])
-  press.print(show.first_viewing(ride.spells, ride.frames, stage))
-  accused = hear_accusation(press, edit input)
-  outcome = Outcome { stage, cheat: ride.cheat, accused, looked_twice: false }
+  viewing = show.first_viewing(ride.spells, ride.frames, stage)
+  press.print(viewing)
+  var look = SecondLook.unused
+  accused = hear_accusation(press, edit input, viewing, edit look)
+  outcome = Outcome { stage, cheat: ride.cheat, accused, looked_twice: look == :used }
   press.print([show.stage_verdict(ride, outcome)])
 
   // If nobody is accused, the input has ended. A terminal would wait for more if it were read

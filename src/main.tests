@@ -505,3 +505,91 @@ test "a player who only watches the front catches the cheat of every stage" with
     }
   })
 }
+
+const offer = `Or type "again" for a second look, at half the points.`
+
+// The 23 lines of each frame of a first viewing, however it's colored.
+fn first_viewings(output: Str) -> List<Text> {
+  lines = output.lines()
+  List
+    .filled_by(lines.size, at => at)
+    .filter(at => lines[at].contains(" The ride  "))
+    .map(at => lines[at..at + 23].join("\n"))
+}
+
+test "there's one second look, which halves the points, and replays are free" with scenarios {
+  set_time_limit(120s)
+  color = each("always", "off")
+  with_game(() => {
+    output = toured(["Again!", "again", "eli", "replay", "replay", "stop"], "--color {color}")
+    seen = first_viewings(output)
+    expect seen.size == 240 and seen[..120] == seen[120..]
+    expect not spectator.has_vermilion(output.cut_text("The verdict").0)
+    expect output.count("You've had your second look.") == 1
+    expect output.count(" The replay ") == 240 and output.contains("Total: 1 of 12")
+
+    [_, one, other] =
+      output.split_text("Frames spent in the wind").list() else panic("there are two")
+    for rest in [one, other] {
+      bars = rest.lines()[2..8].map(line => without_color(line))
+      expect bars.map(bar => bar.replace("▇", "").replace("░", "").words().list().join(" "))
+        == ["Bas 44", "Cor 34", "Ada 25", "Dot 25", "Fay 25", "Eli 1"]
+    }
+  })
+}
+
+test "the second look is offered only while the player has it" with scenarios {
+  with_game(() => {
+    output = toured(["?", "again", "?", "again", "eli"])
+    [_, before, after] =
+      output.split_text("Type a name or a color.\n").list() else panic("it's asked twice")
+    expect before.starts_with(" {offer}\n {second_asking}\n {offer}\n The ride ")
+    expect after.starts_with(" {second_asking}\n You've had your second look.\n The verdict ")
+  })
+}
+
+test "each command counts only alone, and at its own question" with scenarios {
+  with_game(() => {
+    output = toured(["again Eli", "next", "stop", "eli", "ada", "again", "next"])
+    expect output.count(second_asking) == 3 and output.count(" The ride ") == 120 + 128
+    expect output.contains("\n\n {choice}\n {choice}\n {choice}\n Tour 7, Stage 2 of 3")
+    expect output.count(" The verdict ") == 2 and output.contains("You name nobody")
+    expect output.contains("Stage 1: Eli cheated. You looked once and accused Eli, for 2 points.")
+    expect output.contains(
+      "Stage 2: {cheat_of(:second)} cheated. You looked once and accused nobody"
+    )
+    expect output.contains("Stage 3: not ridden") and output.contains("Total: 2 of 12")
+  })
+}
+
+test "each stage has its own second look, and no answer changes the stages" with scenarios {
+  set_time_limit(120s)
+  (second, third) = (cheat_of(:second), cheat_of(:third))
+  (answers, total) = each(
+    ("eli next {second} next {third} next", 12),
+    ("eli next {second} next again {third} next", 9),
+    ("again eli next again {second} next again {third} next", 6),
+    ("ada next {second} next {third} next", 10),
+  )
+
+  stages = Stage.all.flat_map(stage => {
+    ride = Ride.for_stage(7, stage)
+    show.first_viewing(ride.spells, ride.frames, stage).map(sheet => sheet.block.print(:plain))
+  })
+
+  with_game(() => {
+    output = toured(answers.words().map(word => "{word}"))
+    expect output.contains("Total: {total} of 12")
+    expect Set.of(first_viewings(output)).keys() == first_viewings(stages.join(""))
+  })
+}
+
+test "a single ride has no second look" with scenarios {
+  with_game(() => {
+    output = run_command("--ride 7", input: "again\neli\n").stdout
+    expect output.contains("Type a name or a color.\n {second_asking}\n The verdict\n")
+    expect output.replace(" {second_asking}\n", "")
+      == run_command("--ride 7", input: "eli\n").stdout
+    expect not output.contains("Stage") and not output.contains("second look")
+  })
+}

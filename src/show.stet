@@ -105,20 +105,32 @@ pub fn first_viewing(spells: [Spell], frames: [Frame], stage: Stage? = none) -> 
   })
 }
 
-pub fn question() -> Sheet {
+const second_look = `Or type "again" for a second look, at half the points.`
+
+pub fn question(offers_look: Bool = false) -> Sheet {
   claim result.has_no_vermilion()
 
   var block = framed("One kilometer to go", lineup())
   block.add_line("Who skipped their turn? Type a name or a color.")
+  if offers_look { block.add_line(second_look) }
   Sheet { block, beats: 0 }
 }
 
-pub fn question_again() -> Sheet {
+pub fn question_again(offers_look: Bool = false) -> Sheet {
   claim result.has_no_vermilion()
 
   var block = Plate(0)
   names = Rider.all.map(rider => rider.title).join(", ")
   block.add_line("Type just one name or color: {names}.")
+  if offers_look { block.add_line(second_look) }
+  Sheet { block, beats: 0 }
+}
+
+pub fn no_third_look() -> Sheet {
+  claim result.has_no_vermilion()
+
+  var block = Plate(0)
+  block.add_line("You've had your second look.")
   Sheet { block, beats: 0 }
 }
 
