@@ -7,6 +7,7 @@ import terminal
 import ./accusation
 import ./captions
 import ./finish
+import ./plate
 import ./revenge
 import ./ride { Ride }
 import ./riders { Figure, Rider }
@@ -155,17 +156,26 @@ fn play_stage(press: Press, edit input: io.Reader, seed: u32, stage: Stage) -> (
   var look = SecondLook.unused
   accused = hear_accusation(press, edit input, viewing, edit look)
   outcome = Outcome { stage, cheat: ride.cheat, accused, looked_twice: look == :used }
-  press.print([show.stage_verdict(ride, outcome)])
+  verdict = show.stage_verdict(ride, outcome)
+  press.print([verdict])
 
   // If nobody is accused, the input has ended. A terminal would wait for more if it were read
   // again.
-  goes_on = accused is not none and hear_choice(press, edit input, ride, stage)
+  goes_on = accused is not none and hear_choice(press, edit input, ride, stage, verdict)
   if goes_on and stage == :third { print_finish(press, seed, ride) }
   (outcome, goes_on)
 }
 
-// Shows the replay as often as it's asked for. Returns whether the player chose to go on.
-fn hear_choice(press: Press, edit input: io.Reader, ride: Ride, stage: Stage) -> Bool {
+// Shows the replay as often as it's asked for, and prints the verdict again whenever its top has
+// left the screen. Returns whether the player chose to go on.
+fn hear_choice(
+  press: Press,
+  edit input: io.Reader,
+  ride: Ride,
+  stage: Stage,
+  verdict: Sheet,
+) -> Bool {
+  var spare_rows = verdict.spare_rows()
   loop {
     line = input.read_line() else return false
     match accusation.read_command(line) {
@@ -174,12 +184,25 @@ fn hear_choice(press: Press, edit input: io.Reader, ride: Ride, stage: Stage) ->
       some(:replay) => {
         press.print(show.replay(ride, stage))
         press.print([show.reckoning(ride)])
+        spare_rows = 0
       }
-      some(:again) | none => {}
+      some(:again) | none => spare_rows -= echoed_rows(line)
     }
 
-    press.print([show.choice()])
+    if spare_rows > 0 {
+      press.print([show.choice()])
+      spare_rows -= 1
+    } else {
+      press.print([verdict])
+      spare_rows = verdict.spare_rows()
+    }
   }
+}
+
+// The most rows that a terminal takes to echo this line. An escape shows as ^[.
+fn echoed_rows(line: [u8]) -> Int {
+  columns = line.sum(byte => if byte == '\t' { 8 } else if byte < ' ' { 2 } else { 1 })
+  1 + columns / plate.width
 }
 
 fn main() -> u8 {

@@ -593,3 +593,52 @@ test "a single ride has no second look" with scenarios {
     expect not output.contains("Stage") and not output.contains("second look")
   })
 }
+
+fn expect_whole_verdict(game: HostProcess, stage: Stage) {
+  rows = screen(game).filter(row => row != "")
+  top = rows.find_last_where(row => row.starts_with(" The verdict ")) else panic("it's off the top")
+  expect rows[top].ends_with("Stage {Int(stage) + 1} of 3")
+  expect rows[top..].count(row => row.contains("You earn ")) == 1
+  expect rows[top..].count(row => row.starts_with(" Dodge ")) == 3
+  expect rows.last() == " {choice}"
+}
+
+fn type_line(game: HostProcess, line: Str) {
+  game.type_text("{line}\n")
+  _ = tasks.sleep(5m)
+}
+
+test "a terminal of 80 by 24 shows each verdict whole, and then the standings" with scenarios {
+  set_time_limit(120s)
+  color = each("always", "off")
+  with_game(() => {
+    game = start_command("--tour --ride 7 --color {color}", has_terminal: true)
+    _ = tasks.sleep(5m)
+    for stage in Stage.all {
+      type_line(game, cheat_of(stage))
+      expect_whole_verdict(game, stage)
+      type_line(game, "next")
+    }
+
+    rows = screen(game).filter(row => row != "").last_items(7)
+    expect rows[0] == " The standings" and rows[4] == " Total: 12 of 12"
+    expect rows[6] == " To set this tour for a friend, use --tour --ride 7"
+    expect game.exit_code() == 0
+  })
+}
+
+test "the verdict is on the screen after a replay, and after any stray lines" with scenarios {
+  set_time_limit(120s)
+  with_game(() => {
+    game = start_command("--tour --ride 7 --color off", has_terminal: true)
+    _ = tasks.sleep(5m)
+    type_line(game, "ada")
+    for line in List.filled(12, "eli") + ["x".repeat(900), "\t".repeat(120), "replay"] {
+      type_line(game, line)
+      expect_whole_verdict(game, :first)
+    }
+
+    type_line(game, "stop")
+    expect screen(game).has(" Total: 0 of 12")
+  })
+}

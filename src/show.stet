@@ -17,6 +17,9 @@ pub type Sheet { pub readonly block: Plate, pub readonly beats: Int = 1 }
   // It fits a terminal of 80 by 24, in which the cursor takes a row.
   claim plate.width <= 80 and @block.rows.size + 1 <= 24
 
+// How many more rows can follow it before its top leaves such a terminal.
+pub fn Sheet.spare_rows(self) -> Int { 23 - @block.rows.size }
+
 pub spec fn Sheet.has_no_vermilion(self) -> Bool { @block.lacks(:vermilion) }
 
 // Every frame is the same height, so that each takes the last one's place as the terminal scrolls.

@@ -45,3 +45,25 @@ if [ -w /dev/full ]; then
   test "$code" = 1
   grep -q 'standard output' err
 fi
+
+# A whole tour's parts come in order. Lines that were typed early wait, even in a file.
+printf '%s\n' again ada replay next ada next ada next > answers
+"$PROGRAM" --tour --ride 4294967295 < answers > tour
+grep -oE '^ (Tour|The [a-z -]*[a-z]( {2}|$)|One kilometer|Frames spent)' tour | sed 's/ *$//' | uniq > parts
+printf ' %s\n' Tour 'The ride' 'One kilometer' 'The ride' 'One kilometer' 'The verdict' \
+  'The replay' 'Frames spent' 'The verdict' \
+  Tour 'The ride' 'One kilometer' 'The verdict' \
+  Tour 'The ride' 'One kilometer' 'The verdict' \
+  'The last kilometer' 'The prize-giving' 'The standings' | diff - parts
+
+# A very long line at the choice is forgotten.
+{ echo "$cheat"; yes next | head -n 4000000 | tr '\n' ' '; echo; echo stop; } \
+  | "$PROGRAM" --tour --ride 4294967295 > long
+grep -q 'Stage 2: not ridden' long
+grep -q 'Total: 2 of 12' long
+
+# Input that can't be read isn't taken for the end of a tour.
+code=0
+"$PROGRAM" --tour --ride 7 < . > unread 2> err || code=$?
+test "$code" = 1
+test "$(grep -cE 'It was|Total' unread)" = 0
