@@ -73,8 +73,16 @@ fn hear_accusation(
     last accusation.read returned named and named == result
   }
 
+  // A second look is spent just when it's shown, and only one who has it gets it.
+  claim look_again.calls.size <= 1
+  claim if old look != :unused { look_again never called }
+  claim if succeeds and old look == :unused { (look == :used) == (look_again called) }
+
   press.print([show.question(look == :unused)])
   loop {
+    invariant look == old look or (old look == :unused and look == :used)
+    invariant look_again.calls.size == if look == old look { 0 } else { 1 }
+
     line = try input.read_line()
     if accusation.read(line) is some(rider) { return rider }
     if look == :not_offered or accusation.read_command(line) != :again {
@@ -107,6 +115,7 @@ fn play(press: Press, seed: u32) {
   claim before show.replay(outing) { last Ride.new returned dealt and outing == dealt }
   claim before hear_accusation(_, _, _, _) { show.first_viewing returned _ }
   claim if succeeds { show.verdict called and show.replay called }
+  claim look_again never called
 
   // The verdict is laid out as right just when the player accused that ride's cheat.
   claim before show.verdict(outing, judged) {
@@ -137,6 +146,14 @@ fn print_finish(press: Press, seed: u32, ride: Ride) {
 }
 
 fn play_tour(press: Press, seed: u32) {
+  claim never uses Stdout except [Press.print]
+
+  // The standings are of just the stages that were played, each as it was called.
+  claim before show.standings(_, scored) {
+    scored.outcomes.size == play_stage.calls.size
+      and every play_stage(_, _, _, _) returned played { scored.outcomes.has(played.0) }
+  }
+
   var input = io.stdin(), card = Scorecard()
   for stage in Stage.all {
     (outcome, goes_on) = play_stage(press, edit input, seed, stage)
@@ -149,6 +166,33 @@ fn play_tour(press: Press, seed: u32) {
 
 // Returns how the stage was called, and whether the player chose to go on.
 fn play_stage(press: Press, edit input: io.Reader, seed: u32, stage: Stage) -> (Outcome, Bool) {
+  // The rules at the top of this file start again for each stage.
+  claim before Press.print(_, sheets) {
+    hear_accusation returned _ or every sheet in sheets { sheet.has_no_vermilion() }
+  }
+
+  claim before show.stage_verdict(_, _) { hear_accusation returned _ }
+  claim before captions.hindsight(_, _, _) { hear_accusation returned _ }
+  claim before Figure.brand(_, _, _) { hear_accusation returned _ }
+
+  // There's one ride, which the tour's number fixes, and every viewing is laid out from it.
+  claim Ride.for_stage.calls.size <= 1
+  claim before Ride.for_stage(number, which) { number == seed and which == stage }
+  claim before show.first_viewing(spells, frames, _) {
+    last Ride.for_stage returned dealt and spells == dealt.spells and frames == dealt.frames
+  }
+
+  claim before look_again(_, sheets) { last show.first_viewing returned first and sheets == first }
+  claim before show.replay(outing, _) { last Ride.for_stage returned dealt and outing == dealt }
+
+  // It's judged once. The verdict and the score both go by what the player really did.
+  claim hear_accusation.calls.size <= 1 and show.stage_verdict.calls.size <= 1
+  claim before show.stage_verdict(outing, judged) {
+    last Ride.for_stage returned dealt and outing == dealt and is_as_played(judged, stage)
+  }
+
+  claim if succeeds { is_as_played(result.0, stage) }
+
   ride = Ride.for_stage(seed, stage)
   press.print([show.stage_title(seed, stage)])
   viewing = show.first_viewing(ride.spells, ride.frames, stage)
@@ -164,6 +208,15 @@ fn play_stage(press: Press, edit input: io.Reader, seed: u32, stage: Stage) -> (
   goes_on = accused is not none and hear_choice(press, edit input, ride, stage, verdict)
   if goes_on and stage == :third { print_finish(press, seed, ride) }
   (outcome, goes_on)
+}
+
+spec fn is_as_played(outcome: Outcome, stage: Stage) -> Bool {
+  outcome.stage == stage
+    and last Ride.for_stage returned dealt
+    and outcome.cheat == dealt.cheat
+    and last hear_accusation returned accused
+    and outcome.accused == accused
+    and outcome.looked_twice == (look_again called)
 }
 
 // Shows the replay as often as it's asked for, and prints the verdict again whenever its top has
@@ -193,7 +246,7 @@ fn hear_choice(
       press.print([show.choice()])
       spare_rows -= 1
     } else {
-      press.print([verdict])
+      press.print([copy verdict])
       spare_rows = verdict.spare_rows()
     }
   }
