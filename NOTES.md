@@ -1,14 +1,14 @@
 # Notes
 
 ## Open questions
-- Rule 3 says that having a mishap proves nothing, but the tour's ticket gives stage 3's cheat none,
-  so there a mishap clears a rider. Is it enough that a mishap never proves guilt? I took it so.
+- Marta and Mark both get a jersey that reads "Mar". Should such a list be refused? I allowed it,
+  since the colors differ, and even without color the caption gives the leader's whole name.
 
 ## What must always hold
 1. Shelter falls downwind of whatever casts it, and never anywhere else.
 2. The cheat really takes the least wind, measured by the same shelter that I see on the page.
 3. I can catch the cheat by watching: every honest rider is plainly seen in the wind at the front,
-   and the cheat never is. Having a mishap proves nothing.
+   and the cheat never is. A mishap never proves guilt.
 4. Nothing else gives the cheat away before I've made my accusation.
 5. When the road bends, the line forms again along the new wind, with all six on the road.
 6. The replay is the very same ride, with the culprit in vermilion and every dodge captioned.
@@ -20,6 +20,9 @@
     its own accusation.
 11. In stages 2 and 3, counting captions never singles out the cheat.
 12. Each stage is judged once, and my total is exactly what my accusations and second looks earned.
+13. Names never change the ride. The same number gives the same cheating jersey, turns, wind and
+    tally, whatever the riders are called.
+14. Without `--names`, a ride or a tour prints exactly what it did before there was such an option.
 
 ## Other rules
 - A ride's number fixes its cheat, its turns, its captions and its tally, from version to version.
@@ -47,6 +50,14 @@
   look for a barn instead.
 - In an accusation, numbers and accents are parts of words, so "Eli 2" is asked for again. So is a
   line that isn't UTF-8. A cursor key ends a word, and an initial with a cursor key isn't alone.
+- A list of names is refused if a word would mean two things at the question: two riders have one
+  name, counting those left over, or a name is another rider's color, or it's Again in a tour. A
+  rider may be called after their own color, or Next, Stop or Replay.
+- A lone initial accuses nobody if another rider's name or color begins with it too.
+- Escape and then "bella" arrives just as Alt-Left and then "ella" does. If both are riding, the
+  line is asked for again.
+- A long name never changes a caption's words or a sheet's height, but may use the right margin.
+- If the closing line would be wider than the page, `--names` and the list go on a second line.
 - "again", "replay", "next" and "stop" are split into words as an accusation is, so "next next",
   "re-play" and "n" don't count.
 - A stage's verdict stays on the screen whenever I'm choosing. So it's printed again after a replay,
