@@ -1,67 +1,95 @@
 // Reads the player's accusation, and judges it. A tour's commands are read in the same way.
 import unicode
+import ./names { Names }
 import ./riders { Rider }
 
 // Returns the rider whom the line accuses, by their name, their jersey color or a lone initial.
-pub fn read(line: [u8]) -> Rider? {
+pub fn read(line: [u8], names: Names) -> Rider? {
   // Bytes that can't be decoded might be a word.
   typed = try line.utf8()
-  spaced = as_words(typed)
-  named_by(spaced.words().list()) else by_initial(typed.lower_ascii())
+  spaced = try as_words(typed, names)
+  named_by(spaced.words().list(), names) else by_initial(typed.lower_ascii(), names)
 }
 
 pub type Command = again | replay | next | stop
 
 // Returns the command that is the line's one word.
-pub fn read_command(line: [u8]) -> Command? { Command.from_name(as_words(try line.utf8()).trim()) }
+pub fn read_command(line: [u8], names: Names) -> Command? {
+  spaced = try as_words(try line.utf8(), names)
+  Command.from_name(spaced.trim())
+}
 
 // Returns the words in lower case, with only spaces around them.
-fn as_words(typed: Str) -> Text { only_words(without_keys(typed).lower_ascii()) }
+fn as_words(typed: Str, names: Names) -> Text? {
+  without_keys(typed, names).map(text => only_words(text.lower_ascii()))
+}
 
-fn named_by(words: [Str]) -> Rider? {
+fn named_by(words: [Str], names: Names) -> Rider? {
   // A rider is accused just when there's a word, and every word is their name or color.
   claim every rider: Rider {
     (result == rider)
-      == (words.size > 0 and every word in words { word == rider.name or word == rider.color })
+      == (words.size > 0
+        and every word in words { word == names.word(rider) or word == rider.color })
   }
 
   if words.is_empty() { return none }
-  Rider.all.first_where(rider => words.all(word => word == rider.name or word == rider.color))
+  Rider.all.first_where(
+    rider => words.all(word => word == names.word(rider) or word == rider.color)
+  )
 }
 
-fn by_initial(text: Str) -> Rider? {
+fn by_initial(text: Str, names: Names) -> Rider? {
   // This keeps control characters, or the up arrow's ESC [ A would be Ada's initial.
   bare = unicode.trim_where(text, c => c.is_space() or unicode.is_punctuation_or_symbol(c))
-  if bare == "b" { return none }  // It could be Bas, blue or black.
-  Rider.all.first_where(rider => bare == rider.name[..1])
+
+  // It has to fit just one rider, so "b" won't do when it could be Bas, blue or black.
+  meant = Rider.all.filter(rider => bare == names.word(rider)[..1] or bare == rider.color[..1])
+  if meant is [rider] and bare == names.word(rider)[..1] { rider } else { none }
 }
 
 // Returns the text with a space in place of each cursor key. A key arrives as an escape and a code,
 // whose last letter would run into the next word.
-fn without_keys(text: Str) -> Text {
+fn without_keys(text: Str, names: Names) -> Text? {
   pieces = text.split('\u{1b}').list()
   var rest: Text = pieces[0]
-  for piece in pieces[1..] { rest.add(" {piece[key_code_size(piece)..]}") }
+  for piece in pieces[1..] {
+    start = try typing_start(piece, names)
+    rest.add(" {piece[start..]}")
+  }
+
   rest
+}
+
+const letters = ascii_set_where(c => c is 'A'..='Z' | 'a'..='z')
+
+// Where the player's own typing starts, after an escape. Escape and then a name can look like a
+// key's code: "bella" is also Alt-Left and "ella". Returns none if each reading names a rider.
+fn typing_start(piece: Str, names: Names) -> Int? {
+  size = key_code_size(piece)
+  word = piece[..piece.bytes.skip(0, letters)]
+  if not (0 < size < word.size and means_rider(word, names)) { return size }
+  if means_rider(word[size..], names) { none } else { 0 }
 }
 
 const key_parameters = ascii_set("[;0123456789")
 
-// How many of the bytes that follow an escape were sent by the same key.
+// How many of the bytes that follow an escape could have been sent by the same key.
 fn key_code_size(piece: Str) -> Int {
   match piece.bytes {
     ['[' | 'O', ..] => {
       end = piece.bytes.skip(1, key_parameters)
       if piece.get(end) is some('A'..='Z') { end + 1 } else { end }
     }
-    // Alt with an arrow sends one of these letters, but so does Escape and then a name.
-    ['b' | 'f', ..] if not starts_with_rider(piece) => 1
+    ['b' | 'f', ..] => 1  // Alt with an arrow sends one of these letters.
     else => 0
   }
 }
 
-fn starts_with_rider(text: Str) -> Bool {
-  Rider.all.any(rider => text.starts_with(rider.name) or text.starts_with(rider.color))
+// A capital in the middle, as in "bElla", shows where a key's code ended.
+fn means_rider(word: Str, names: Names) -> Bool {
+  lower = word.lower_ascii()
+  (word[1..] == lower[1..] or word == word.upper_ascii())
+    and Rider.all.any(rider => lower == names.word(rider) or lower == rider.color)
 }
 
 // Returns the text with a space in place of all that isn't part of a word.

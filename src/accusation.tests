@@ -8,7 +8,7 @@ test "a rider is accused by name or color, whatever the capitals and punctuation
     "{rider.title}! {rider.title}!",
   )
 
-  expect read(line) == rider
+  expect read(line, Names()) == rider
 }
 
 test "a sentence accuses nobody, however friendly" {
@@ -19,35 +19,37 @@ test "a sentence accuses nobody, however friendly" {
     "{rider.title}’s the cheat",
   )
 
-  expect read(line) == none
+  expect read(line, Names()) == none
 }
 
 test "a line that names nobody, or two riders, accuses nobody" {
-  expect read(each("", " ", "z", "a cheat", "adam", "ada or bas", "ada in green", "a b")) == none
-  expect read([0xff, 0xfe]) == none
+  expect read(each("", " ", "z", "a cheat", "adam", "ada or bas", "ada in green", "a b"), Names())
+    == none
+  expect read([0xff, 0xfe], Names()) == none
 }
 
 test "any punctuation ends a name, and a letter with an accent doesn't" {
-  expect read(each("Ada’", "“Ada”", "¡Ada!", "Ada\u{a0}", "“A”")) == :ada
-  expect read(each("Ada… or Bas", "Ada’s too tired, and so is Bas", "ada—bas", "Adaé")) == none
+  expect read(each("Ada’", "“Ada”", "¡Ada!", "Ada\u{a0}", "“A”"), Names()) == :ada
+  expect read(each("Ada… or Bas", "Ada’s too tired, and so is Bas", "ada—bas", "Adaé"), Names())
+    == none
 }
 
 // A player who tries to scroll back with the keyboard types these.
 test "a cursor key isn't an initial" {
   key = each("\u{1b}[A", "\u{1b}[B", "\u{1b}[C", "\u{1b}[D", "\u{1b}[F", "\u{1b}[1;2A", "\u{1b}b")
-  expect read(key) == none
-  expect read("{key} eli") == :eli
+  expect read(key, Names()) == none
+  expect read("{key} eli", Names()) == :eli
 }
 
 test "a cursor key doesn't swallow the name that's typed after it" {
   (up, left) = ("\u{1b}[A", "\u{1b}[D")
-  expect read("Ada{left}{left}{left}Eli") == none
-  expect read("{up}Ada or Bas") == none
-  expect read("{up}Eli") == :eli
+  expect read("Ada{left}{left}{left}Eli", Names()) == none
+  expect read("{up}Ada or Bas", Names()) == none
+  expect read("{up}Eli", Names()) == :eli
 }
 
 test "an initial has to stand alone" {
-  expect read(each("a1", "1 a 2", "b 4", "e e", "e, Eli")) == none
+  expect read(each("a1", "1 a 2", "b 4", "e e", "e, Eli"), Names()) == none
 }
 
 type Word = name(Rider) | color(Rider) | other
@@ -66,7 +68,7 @@ test "a line accuses a rider just when it names them and says nothing else" (wor
   for rider in Rider.all {
     mentions = words.count(word => word == :name(rider) or word == :color(rider))
     has_stray_s = gap == "’s " and words.size > 1
-    expect (read(line.join(gap)) == rider)
+    expect (read(line.join(gap), Names()) == rider)
       == (mentions > 0 and mentions == words.size and not has_stray_s)
   }
 }
@@ -95,8 +97,8 @@ test "nobody is accused by a line with anything else in its words" (
   gap = each("", " ", ", ", "’", "\u{1b}[D")
   strays = ([first] + more).flat_map(stray => stray.bytes())
   if strays.utf8() is some(word) and (word == rider.name or word == rider.color) { return }
-  expect read(concat([strays, gap, named])) == none
-  expect read(concat([named, gap, strays])) == none
+  expect read(concat([strays, gap, named]), Names()) == none
+  expect read(concat([named, gap, strays]), Names()) == none
 }
 
 test "a lone letter accuses a rider just when it's their initial, and could mean nobody else" {
@@ -104,7 +106,7 @@ test "a lone letter accuses a rider just when it's their initial, and could mean
   meant = Rider.all.filter(rider => rider.name[..1] == letter or rider.color[..1] == letter)
   line = each("{letter}", " {letter.upper_ascii()}. ")
   for rider in Rider.all {
-    expect (read(line) == rider) == (rider.name[..1] == letter and meant == [rider])
+    expect (read(line, Names()) == rider) == (rider.name[..1] == letter and meant == [rider])
   }
 }
 
@@ -137,31 +139,112 @@ test "keys pressed before or after any word don't change who is accused" (
     with_keys.add("{pressed(before)}{text}{pressed(after)} ")
   }
 
-  expect read(with_keys) == read(plain)
+  expect read(with_keys, Names()) == read(plain, Names())
 }
 
 test "any key, even Escape itself, keeps two names apart and accuses nobody alone" {
   key = "\u{1b}{each(Keystroke.all.map(key => "{key.code}") + [""])}"
   rider = each(Rider.all)
   name = each("{rider.title}", "{rider.name}", "{rider.color}")
-  expect read(key) == none
-  expect read("{key}{name}") == rider
-  expect (read("Dot{key}{name}") is none) == (rider != :dot)
+  expect read(key, Names()) == none
+  expect read("{key}{name}", Names()) == rider
+  expect (read("Dot{key}{name}", Names()) is none) == (rider != :dot)
 }
 
-test "no line can crash the reader" (line: List<u8>) { _ = (read(line), read_command(line)) }
+test "no line can crash the reader" (line: List<u8>) {
+  _ = (read(line, Names()), read_command(line, Names()))
+}
 
 test "a command is read whatever the capitals, spaces and punctuation, and accuses nobody" {
   command = each(Command.all)
   word = command.name
   line = each("{word}", " {word.upper_ascii()}!\t", "“{word}…”", "\u{1b}[A{word}")
-  expect read_command(line) == command and read(line) == none
+  expect read_command(line, Names()) == command and read(line, Names()) == none
 }
 
 test "a command has to be the line's one word" {
   word = each(Command.all).name
   line =
     each("{word} Eli", "{word} {word}", "{word} 2", "{word}é", "don't {word}", "{word[..1]}", "")
-  expect read_command(line) == none
-  expect read_command(concat([word, [' ', 0xff]])) == none
+  expect read_command(line, Names()) == none
+  expect read_command(concat([word, [' ', 0xff]]), Names()) == none
+}
+
+const six = "Hanna,Jo,Kim,Luis,Marta,Noor"
+
+test "a rider is accused by their new name, and a replaced name accuses nobody" {
+  names = Names.parse(six)
+  expect read(each("marta", " MARTA! ", "m", "black", "Marta, black"), names) == :eli
+  expect read(each("eli", "e", "mar", "Eli, black", "Marta Eli", "Marta Jo"), names) == none
+}
+
+test "a name that has moved to another jersey accuses its new wearer" {
+  expect read(each("eli", "e", "Eli, yellow"), Names.parse("Eli,Jo,Kim,Luis,Ada")) == :ada
+}
+
+test "an initial accuses nobody if another rider's name or color begins with it" {
+  (list, letter) = each(
+    ("Marta,Mark", "m"),
+    ("Eve", "e"),
+    ("Gus", "g"),
+    ("Jo,Kim,Pia", "p"),
+    ("Jo,Kim,Luis,Bo", "b"),
+    ("Jo", "y"),
+  )
+
+  expect read(letter, Names.parse(list)) == none
+  expect read("g", Names.parse("Jo,Gus")) == :bas
+}
+
+test "a name that begins or ends another accuses only its own rider" {
+  (line, rider) = each(("mar", Rider.ada), ("marta", Rider.bas), ("ta", Rider.cor))
+  expect read(line, Names.parse("Mar,Marta,Ta")) == rider
+}
+
+test "a key before a new name doesn't change who is accused, though they share letters" {
+  names = Names.parse("Ben,Enzo,Otto,Fred,Oh,Olga")
+  key = "\u{1b}{each(Keystroke.all.map(key => "{key.code}") + [""])}"
+  rider = each(Rider.all)
+  name = names.of(rider)
+  expect read(key, names) == none
+
+  // Escape and then "OH" is just what the Home key sends.
+  line = key + each(name, name.lower_ascii(), name.upper_ascii())
+  expect read(line, names) == if line == pressed([:home]) { none } else { rider }
+}
+
+test "a key that could be part of one name, or come before another, accuses nobody" {
+  names = Names.parse("Bella,Ella,Omar,Mar,Lack")
+  expect read("\u{1b}{each("bella", "Omar", "black")}", names) == none
+  expect read("\u{1b}Bella", names) == :ada and read("\u{1b}bElla", names) == :bas
+}
+
+// These are few and much alike, so that a list of them often clashes.
+type Friend = ada | eli | eve | mar | marta | green | black | gus | bo | next | zacharia
+
+test "a list is taken just when each rider can be accused, and then by no other's word" (
+  first: Friend,
+  more: List<Friend>,
+) {
+  given = ([first] + more).first_items(6).map(friend => "{friend.name}")
+  words = given + Rider.all[given.size..].map(rider => "{rider.name}")
+  is_usable = words.all(word => {
+    Rider.all.count(rider => word == words[Int(rider)] or word == rider.color) == 1
+  })
+
+  names = Names.parse(given.join(",")) catch _ {
+    expect not is_usable
+    return
+  }
+
+  expect is_usable
+  for friend in Friend.all {
+    expect read(friend.name, names) == Rider.all.first_where(
+      rider => friend.name == words[Int(rider)] or friend.name == rider.color
+    )
+  }
+
+  for rider in Rider.all {
+    expect read(words[Int(rider)], names) == rider and read(rider.color, names) == rider
+  }
 }

@@ -7,6 +7,7 @@ import terminal
 import ./accusation
 import ./captions
 import ./finish
+import ./names { Names }
 import ./plate
 import ./revenge
 import ./ride { Ride }
@@ -84,8 +85,8 @@ fn hear_accusation(
     invariant look_again.calls.size == if look == old look { 0 } else { 1 }
 
     line = try input.read_line()
-    if accusation.read(line) is some(rider) { return rider }
-    if look == :not_offered or accusation.read_command(line) != :again {
+    if accusation.read(line, Names()) is some(rider) { return rider }
+    if look == :not_offered or accusation.read_command(line, Names()) != :again {
       press.print([show.question_again(look == :unused)])
     } else if look == :used {
       press.print([show.no_third_look()])
@@ -231,7 +232,7 @@ fn hear_choice(
   var spare_rows = verdict.spare_rows()
   loop {
     line = input.read_line() else return false
-    match accusation.read_command(line) {
+    match accusation.read_command(line, Names()) {
       some(:next) => return true
       some(:stop) => return false
       some(:replay) => {

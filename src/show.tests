@@ -1,3 +1,5 @@
+import ./names { Names }
+
 test "the title and each frame are 23 rows, and have no vermilion before the accusation" {
   ride = Ride(u32(each(0..4)))
   for sheet in [title(4_294_967_295)] + first_viewing(ride.spells, ride.frames) {
@@ -82,7 +84,7 @@ test "the question shows each rider in their jersey, above a color that accuses 
   lines = block.print(:plain).lines()
   x = lines[2].cut_text(rider.title).0.char_count()
   expect block.rows[2][x].ground == rider.jersey
-  expect accusation.read(lines[5][x - 3..min(x + 6, lines[5].size)]) == rider
+  expect accusation.read(lines[5][x - 3..min(x + 6, lines[5].size)], Names()) == rider
 }
 
 test "the reckoning has only the cheat in vermilion" {
