@@ -1,3 +1,4 @@
+import ./names { Names }
 import ./riders { Rider }
 import ./stage { Stage }
 
@@ -73,7 +74,7 @@ test "each mishap is seen for eight frames, and its cry hides nobody" {
     expect shown.size == if spell.mishap is none { 0 } else { 8 }
     mishap = spell.mishap else continue
     for frame in shown {
-      picture = frame.scene.draw().print(:plain)
+      picture = frame.scene.draw(Names()).print(:plain)
       expect picture.contains(mishap.excuse.cry) and picture.count("(_)(_)") == 6
       expect Rider.all.all(rider => picture.contains(rider.title))
     }

@@ -24,7 +24,7 @@ claim before Press.print(_, sheets) {
 // Nor is there a verdict, a dodge's caption or a branded rider, which would tell without color.
 claim before show.verdict(_, _) { hear_accusation returned _ }
 claim before captions.hindsight(_, _, _) { hear_accusation returned _ }
-claim before Figure.brand(_, _, _) { hear_accusation returned _ }
+claim before Figure.brand(_, _, _, _) { hear_accusation returned _ }
 
 // Six cyclists take turns in the wind. Watch for a minute, and name the one who doesn't.
 data Options {
@@ -174,7 +174,7 @@ fn play_stage(press: Press, edit input: io.Reader, seed: u32, stage: Stage) -> (
 
   claim before show.stage_verdict(_, _) { hear_accusation returned _ }
   claim before captions.hindsight(_, _, _) { hear_accusation returned _ }
-  claim before Figure.brand(_, _, _) { hear_accusation returned _ }
+  claim before Figure.brand(_, _, _, _) { hear_accusation returned _ }
 
   // There's one ride, which the tour's number fixes, and every viewing is laid out from it.
   claim Ride.for_stage.calls.size <= 1

@@ -1,8 +1,10 @@
+import ./names { Names }
+
 test "in every revenge the cheat is in the wind, and all six can be seen" {
   cheat = each(Rider.ada, Rider.fay)
   for panel in each(Revenge.all).panels(cheat) {
     expect panel.scene.is_exposed(panel.scene.figure(cheat))
-    picture = panel.scene.draw().print(:plain)
+    picture = panel.scene.draw(Names()).print(:plain)
     expect picture.count("(_)(_)") == 6 and Rider.all.all(rider => picture.contains(rider.title))
     expect panel.lines.0.char_count() <= 78 and panel.lines.1.char_count() <= 78
   }

@@ -1,9 +1,10 @@
 // The six cyclists, and how one of them stands on the page.
 import ./ink { Ink }
+import ./names { Names }
 import ./plate { Cell, Plate }
 import ./wind { Obstacle, Point }
 
-// Each title has three letters, which fill a jersey, and its own initial.
+// `title` is the rider's own name. The player may replace it, so what's printed comes from Names.
 pub table Rider | title: Str | color: Str | jersey: Ink | lettering: Ink {
   ada           | "Ada"      | "yellow"   | :yellow     | :black
   bas           | "Bas"      | "green"    | :green      | :paper
@@ -40,28 +41,37 @@ pub fn Figure.handlebars(self) -> Point {
   Point { x: @x + 2, y: @y * wind.ticks_per_row + wind.ticks_per_row / 2 }
 }
 
-pub fn Figure.draw(self, edit block: Plate, frame: Int) {
+pub fn Figure.draw(self, edit block: Plate, frame: Int, names: Names) {
   claim block.adds_no(:vermilion, old block) and block.adds_no(:indigo, old block)
 
-  @stamp(edit block, frame, :black, @rider.lettering, @rider.jersey)
+  @stamp(edit block, frame, names, :black, @rider.lettering, @rider.jersey)
 }
 
 // Prints the rider again in vermilion. Where there's no color, their wheels are filled in.
-pub fn Figure.brand(self, edit block: Plate, frame: Int) {
+pub fn Figure.brand(self, edit block: Plate, frame: Int, names: Names) {
   claim block.differs_only_in(:vermilion, old block)
 
-  @stamp(edit block, frame, :vermilion, :paper, :vermilion)
+  @stamp(edit block, frame, names, :vermilion, :paper, :vermilion)
   for hub in [@x - 2, @x + 1] {
     block.put(hub, @y + 1, Cell { ..Cell('_', :vermilion), plain: '#' })
   }
 }
 
-fn Figure.stamp(self, edit block: Plate, frame: Int, outline: Ink, lettering: Ink, jersey: Ink) {
+fn Figure.stamp(
+  self,
+  edit block: Plate,
+  frame: Int,
+  names: Names,
+  outline: Ink,
+  lettering: Ink,
+  jersey: Ink,
+) {
   left = @x - 3
   block.write(left, @y - 1, @pose.back, outline)
   block.write(left, @y, if frame % 2 == 0 { @pose.legs } else { @pose.other_legs }, outline)
   block.write(left, @y + 1, wheels, outline)
-  block.write(left + @pose.back.cut('J').0.char_count(), @y - 1, @rider.title, lettering, jersey)
+  letters = names.of(@rider).first_bytes(3).pad_end(3)
+  block.write(left + @pose.back.cut('J').0.char_count(), @y - 1, letters, lettering, jersey)
 
   if @cry is some(cry) {
     (x, words) = match cry {
@@ -76,10 +86,18 @@ fn Figure.stamp(self, edit block: Plate, frame: Int, outline: Ink, lettering: In
 test "every pose wears its rider's name, and fills no more than its obstacle" {
   figure = Figure { rider: each(Rider.all), x: 3, y: 1, pose: each(Pose.all) }
   var block = Plate(4)
-  figure.draw(edit block, each(0, 1))
+  figure.draw(edit block, each(0, 1), Names())
   lines = block.print(:plain).lines()
   expect lines[0].contains(figure.rider.title) and lines[2] == wheels and lines[3] == ""
   expect lines.all(line => line.char_count() <= figure.obstacle().width)
+}
+
+test "a jersey has a name's first three letters, or both and then a blank" {
+  (rider, letters) = each((Rider.ada, ['H', 'a', 'n']), (Rider.bas, ['J', 'o', ' ']))
+  var block = Plate(3)
+  Figure { rider, x: 3, y: 1, pose: each(Pose.all) }.draw(edit block, 0, Names.parse("Hanna,Jo"))
+  expect block.rows[0].filter(cell => cell.ground == rider.jersey).map(cell => cell.glyph)
+    == letters
 }
 
 test "nobody shelters themselves" (tilt: wind.Tilt) {
@@ -90,7 +108,7 @@ test "nobody shelters themselves" (tilt: wind.Tilt) {
 test "a rider's wedge is cast by just the cells that they're printed in" {
   figure = Figure { rider: :ada, x: 40, y: 10 }
   var block = Plate(20)
-  figure.brand(edit block, 0)
+  figure.brand(edit block, 0, Names())
   solid = figure.obstacle()
   for y, row in block.rows {
     for x, cell in row {

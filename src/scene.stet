@@ -1,6 +1,7 @@
 // One moment of the ride. The picture and the count of who took the wind both come from here, so
 // they can't disagree. A scene doesn't know who the cheat is.
 import ./grain
+import ./names { Names }
 import ./plate { Cell, Plate }
 import ./riders { Figure, Rider }
 import ./road { Road }
@@ -45,7 +46,7 @@ pub fn Scene.is_exposed(self, figure: Figure) -> Bool {
   not wind.is_sheltered(figure.handlebars(), @obstacles(), @tilt)
 }
 
-pub fn Scene.draw(self) -> Plate {
+pub fn Scene.draw(self, names: Names) -> Plate {
   claim result.rows.size == height and result.lacks(:vermilion)
 
   // No wind is printed in a cell where `is_exposed` would find shelter.
@@ -62,16 +63,16 @@ pub fn Scene.draw(self) -> Plate {
   if @finish_x is some(x) { draw_finish_line(edit block, x) }
   for prop in @props { prop.draw(edit block) }
   if @litter is some(litter) { block.write(litter.x, litter.y, litter.art, :umber) }
-  for figure in @figures { @as_seen(figure).draw(edit block, @frame) }
+  for figure in @figures { @as_seen(figure).draw(edit block, @frame, names) }
   block
 }
 
 // The same picture, overprinted with one rider in vermilion.
-pub fn Scene.draw_exposing(self, culprit: Rider) -> Plate {
-  claim result.differs_only_in(:vermilion, @draw())
+pub fn Scene.draw_exposing(self, culprit: Rider, names: Names) -> Plate {
+  claim result.differs_only_in(:vermilion, @draw(names))
 
-  var block = @draw()
-  @as_seen(@figure(culprit)).brand(edit block, @frame)
+  var block = @draw(names)
+  @as_seen(@figure(culprit)).brand(edit block, @frame, names)
   block
 }
 

@@ -15,7 +15,7 @@ test "a rider is sheltered only while the other is upwind" {
 }
 
 test "the rider in the wind is drawn sweating, and the sheltered one isn't" {
-  picture = Scene(Road { first_tilt: 4 }, 0, [ada, bas]).draw().print(:plain)
+  picture = Scene(Road { first_tilt: 4 }, 0, [ada, bas]).draw(Names()).print(:plain)
   expect picture.contains("°'Ada●") and picture.contains(" Bas● ")
 }
 
@@ -60,7 +60,7 @@ fn expect_bare_just_where_sheltered(scene: Scene) {
   var open = Plate(height)
   grain.cut(edit open, scene.tilt, scene.frame, [])
   var bare_cells = 0
-  for y, row in scene.draw().rows {
+  for y, row in scene.draw(Names()).rows {
     for x, cell in row {
       if is_overprinted(scene, solids, x, y) { continue }
       sheltered_ticks = List
@@ -99,7 +99,7 @@ test "the paper agrees with the count all through a bend, and behind a barn" {
 // At full tilt, a wedge falls or rises by one row in four columns.
 test "the strokes that are printed slant the same way as the wedges" (at: FrameNumber) {
   tilt = each(4, -4)
-  rows = Scene(Road { first_tilt: tilt }, at, []).draw().rows
+  rows = Scene(Road { first_tilt: tilt }, at, []).draw(Names()).rows
   var along = 0, across = 0
   for y in 1..height - 1 {
     for x in 4..plate.width {
@@ -118,7 +118,7 @@ test "in any frame, the road is printed between its edges, with fields on each s
   at: FrameNumber,
 ) {
   scene = Scene { ..any_scene(seed, stage, at), figures: [], props: [], litter: none }
-  for y, row in scene.draw().rows {
+  for y, row in scene.draw(Names()).rows {
     for x, cell in row {
       (upper, lower) = scene.edges(x)
       (top, bottom) = (upper.floor_div(16), lower.floor_div(16))
@@ -135,7 +135,7 @@ test "in any frame, a rider sweats just when they're in the wind and have no mis
   at: FrameNumber,
 ) {
   scene = any_scene(seed, stage, at)
-  picture = scene.draw().print(:plain)
+  picture = scene.draw(Names()).print(:plain)
   for figure in scene.figures {
     expect picture.contains("°'{figure.rider.title}")
       == (scene.is_exposed(figure) and figure.cry is none)
@@ -145,7 +145,7 @@ test "in any frame, a rider sweats just when they're in the wind and have no mis
 test "a rider with a mishap doesn't sweat, even in the wind" {
   troubled = Figure { ..ada, pose: each(riders.Pose.stooping, riders.Pose.flailing) }
   scene = Scene(Road { first_tilt: 4 }, 0, [troubled])
-  expect scene.is_exposed(troubled) and not scene.draw().print(:plain).contains("°")
+  expect scene.is_exposed(troubled) and not scene.draw(Names()).print(:plain).contains("°")
 }
 
 test "whatever casts a wedge is printed, and so are the litter and the finish line" {
@@ -157,7 +157,7 @@ test "whatever casts a wedge is printed, and so are the litter and the finish li
     finish_x: 60,
   }
 
-  rows = scene.draw().rows
+  rows = scene.draw(Names()).rows
   for y, art in landmark.art.lines() {
     for x, glyph in art.char_list() {
       if glyph != ' ' { expect rows[y][20 + x].glyph == glyph }

@@ -4,6 +4,7 @@ import ./captions
 import ./film { Frame }
 import ./finish { Panel }
 import ./grain
+import ./names { Names }
 import ./plate { Plate }
 import ./ride { Ride }
 import ./riders { Figure, Rider }
@@ -88,7 +89,7 @@ fn lineup() -> Plate {
   var block = Plate(6)
   for place, rider in Rider.all {
     x = 10 + 12 * place
-    Figure { rider, x, y: 2 }.draw(edit block, 0)
+    Figure { rider, x, y: 2 }.draw(edit block, 0, Names())
     block.write(x - rider.color.size / 2 - rider.color.size % 2, 4, rider.color, :black)
   }
 
@@ -101,7 +102,7 @@ pub fn first_viewing(spells: [Spell], frames: [Frame], stage: Stage? = none) -> 
 
   frames.map(frame => {
     (front, mishap) = captions.commentary(spells, frame)
-    var block = framed(heading("The ride", stage, frame, frames.size), frame.scene.draw())
+    var block = framed(heading("The ride", stage, frame, frames.size), frame.scene.draw(Names()))
     block.add_line(front)
     block.add_line(mishap)
     Sheet { block }
@@ -189,7 +190,7 @@ fn points(outcome: Outcome) -> Text { outcome.points().with_noun("point", "point
 
 pub fn replay(outing: Ride, stage: Stage? = none) -> List<Sheet> {
   outing.frames.map(frame => {
-    picture = frame.scene.draw_exposing(outing.cheat)
+    picture = frame.scene.draw_exposing(outing.cheat, Names())
     var block = framed(heading("The replay", stage, frame, outing.frames.size), picture)
     (front, mishap) = captions.hindsight(outing.spells, frame, outing.cheat)
     for at, caption in [front, mishap] {
@@ -228,7 +229,7 @@ pub fn reckoning(outing: Ride) -> Sheet {
 
 pub fn epilogue(name: Str, panels: [Panel], cheat: Rider) -> List<Sheet> {
   panels.map(panel => {
-    var block = framed(name, panel.scene.draw_exposing(cheat))
+    var block = framed(name, panel.scene.draw_exposing(cheat, Names()))
     block.add_line(panel.lines.0)
     block.add_line(panel.lines.1)
     Sheet { block }

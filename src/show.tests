@@ -1,5 +1,3 @@
-import ./names { Names }
-
 test "the title and each frame are 23 rows, and have no vermilion before the accusation" {
   ride = Ride(u32(each(0..4)))
   for sheet in [title(4_294_967_295)] + first_viewing(ride.spells, ride.frames) {
@@ -19,7 +17,7 @@ test "the replay is the very same ride, but for the ink on the cheat" {
   for at, frame in outing.frames {
     cheat = frame.scene.figure(outing.cheat)
     expect again[at].block.rows.size == 23 and again[at].beats == first[at].beats
-    for y in 0..frame.scene.draw().rows.size {
+    for y in 0..frame.scene.draw(Names()).rows.size {
       for x, before in first[at].block.rows[y + 1] {
         after = again[at].block.rows[y + 1][x]
         is_vermilion = after.ink == :vermilion or after.ground == :vermilion
