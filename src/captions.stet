@@ -2,6 +2,7 @@
 import ./excuses
 import ./film { Frame }
 import ./line
+import ./names { Names }
 import ./riders { Rider }
 import ./rota { Mishap, Spell }
 
@@ -19,8 +20,11 @@ const heroic_surge = arrivals.size - 1
 
 // Returns two lines, about the front and about any mishap. It isn't told who the cheat is, so it
 // can't let that slip.
-pub fn commentary(spells: [Spell], frame: Frame) -> (Text, Text) {
-  (about_front(spells, frame), mishap(spells, frame).map(seen => report(seen)) else "")
+pub fn commentary(spells: [Spell], frame: Frame, names: Names) -> (Text, Text) {
+  (
+    about_front(spells, frame, names),
+    mishap(spells, frame).map(seen => report(seen, names)) else "",
+  )
 }
 
 // All that can be counted of one rider in the commentary.
@@ -39,18 +43,21 @@ pub fn mentions(spells: [Spell], rider: Rider) -> Mentions {
 pub data Caption { text: Text, is_dodge: Bool = false }
 
 // The same two lines as they're told in the replay.
-pub fn hindsight(spells: [Spell], frame: Frame, cheat: Rider) -> (Caption, Caption) {
-  (front_in_hindsight(spells, frame, cheat), mishap_in_hindsight(spells, frame, cheat))
+pub fn hindsight(spells: [Spell], frame: Frame, cheat: Rider, names: Names) -> (Caption, Caption) {
+  (
+    front_in_hindsight(spells, frame, cheat, names),
+    mishap_in_hindsight(spells, frame, cheat, names),
+  )
 }
 
 // `frame` is where it begins, counting from 1 as the headings do.
 pub data Dodge { frame: Int, text: Text }
 
 // The replay's captions of the cheat's dodges, in order.
-pub fn dodges(spells: [Spell], frames: [Frame], cheat: Rider) -> List<Dodge> {
+pub fn dodges(spells: [Spell], frames: [Frame], cheat: Rider, names: Names) -> List<Dodge> {
   var found = List<Dodge>()
   for frame in frames {
-    (front, trouble) = hindsight(spells, frame, cheat)
+    (front, trouble) = hindsight(spells, frame, cheat, names)
     for caption in [front, trouble] {
       if caption.is_dodge and found.all(earlier => earlier.text != caption.text) {
         found.push(Dodge { frame: frame.scene.frame + 1, text: caption.text })
@@ -61,36 +68,36 @@ pub fn dodges(spells: [Spell], frames: [Frame], cheat: Rider) -> List<Dodge> {
   found
 }
 
-fn front_in_hindsight(spells: [Spell], frame: Frame, cheat: Rider) -> Caption {
+fn front_in_hindsight(spells: [Spell], frame: Frame, cheat: Rider, names: Names) -> Caption {
   spell = spells[frame.spell]
-  name = spell.leader().title
+  name = names.of(spell.leader())
   if spell.leader() == cheat {
-    dodge(spells[..=frame.spell], cheat, "leads heroically for the exact length of a barn.")
+    dodge(spells[..=frame.spell], cheat, names, "leads heroically for the exact length of a barn.")
   } else if spell.stretch == :barn {
     Caption { text: "{name} gets a barn by luck, and has the decency to look embarrassed." }
   } else {
-    Caption { text: about_front(spells, frame) }
+    Caption { text: about_front(spells, frame, names) }
   }
 }
 
-fn mishap_in_hindsight(spells: [Spell], frame: Frame, cheat: Rider) -> Caption {
+fn mishap_in_hindsight(spells: [Spell], frame: Frame, cheat: Rider, names: Names) -> Caption {
   (some(at), some(seen)) = (frame.troubled, mishap(spells, frame)) else return Caption { text: "" }
   if seen.rider == cheat {
-    dodge(spells[..=at], cheat, excuses.as_dodge(seen.excuse))
+    dodge(spells[..=at], cheat, names, excuses.as_dodge(seen.excuse))
   } else {
-    Caption { text: "{seen.rider.title} {excuses.as_truth(seen.excuse)}" }
+    Caption { text: "{names.of(seen.rider)} {excuses.as_truth(seen.excuse)}" }
   }
 }
 
 // Captions the dodge in the last of these spells.
-fn dodge(so_far: [Spell], cheat: Rider, deed: Str) -> Caption {
+fn dodge(so_far: [Spell], cheat: Rider, names: Names, deed: Str) -> Caption {
   number = so_far.count(spell => spell.leader() == cheat or spell.mishap?.rider == cheat)
-  Caption { text: "Dodge {number}: {cheat.title} {deed}", is_dodge: true }
+  Caption { text: "Dodge {number}: {names.of(cheat)} {deed}", is_dodge: true }
 }
 
-fn about_front(spells: [Spell], frame: Frame) -> Text {
+fn about_front(spells: [Spell], frame: Frame, names: Names) -> Text {
   spell = spells[frame.spell]
-  name = spell.leader().title
+  name = names.of(spell.leader())
   if spell.stretch == :bend and frame.step > line.changeover_frames {
     "The road bends and the wind comes round. The line forms again behind {name}."
   } else {
@@ -105,4 +112,4 @@ fn arrival(spell: Spell, at: Int) -> Int {
 
 fn mishap(spells: [Spell], frame: Frame) -> Mishap? { spells[try frame.troubled].mishap }
 
-fn report(seen: Mishap) -> Text { "{seen.rider.title} {seen.excuse.report}" }
+fn report(seen: Mishap, names: Names) -> Text { "{names.of(seen.rider)} {seen.excuse.report}" }

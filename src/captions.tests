@@ -5,7 +5,7 @@ import ./stage { Stage }
 test "the commentary names the leader, and whoever is crying out" (seed: u32, stage: Stage) {
   ride = Ride.for_stage(seed, stage)
   for frame in ride.frames {
-    (front, trouble) = commentary(ride.spells, frame)
+    (front, trouble) = commentary(ride.spells, frame, Names())
     expect front.contains(frame.leader().rider.title)
     match frame.scene.figures.first_where(figure => figure.cry is not none) {
       some(figure) => expect trouble.starts_with(figure.rider.title)
@@ -23,7 +23,7 @@ test "the replay captions the cheat's three dodges in order, and nobody else's" 
   ride = Ride.for_stage(seed, stage)
   var dodges = List<Text>()
   for frame in ride.frames {
-    (front, trouble) = hindsight(ride.spells, frame, ride.cheat)
+    (front, trouble) = hindsight(ride.spells, frame, ride.cheat, Names())
     expect front.is_dodge == (frame.leader().rider == ride.cheat)
     expect trouble.is_dodge == (frame.scene.figure(ride.cheat).cry is not none)
     for caption in [front, trouble] {
@@ -37,10 +37,10 @@ test "the replay captions the cheat's three dodges in order, and nobody else's" 
   }
 }
 
-test "every excuse fits on the page, however it's told" {
+test "every excuse fits on the page, however it's told, even with the longest name" {
   excuse = each(excuses.Excuse.all)
-  expect "Dodge 1: Ada {excuses.as_dodge(excuse)}".char_count() <= 78
-  expect "Ada {excuses.as_truth(excuse)}".char_count() <= 78
+  expect "Dodge 1: Zacharia {excuses.as_dodge(excuse)}".char_count() <= 78
+  expect "Zacharia {excuses.as_truth(excuse)}".char_count() <= 78
 }
 
 test "the commentary has the same words for the cheat's barn as for the lucky one" (
@@ -50,7 +50,7 @@ test "the commentary has the same words for the cheat's barn as for the lucky on
   ride = Ride.for_stage(seed, stage)
   for frame in ride.frames {
     if ride.spells[frame.spell].stretch == :barn {
-      expect commentary(ride.spells, frame).0
+      expect commentary(ride.spells, frame, Names()).0
         == "{frame.leader().rider.title} surges heroically to the front."
     }
   }
@@ -64,7 +64,7 @@ fn commentary_with_double(
 ) -> List<(Text, Text)> {
   var rng = random.new(seed)
   spells = rota.deal_with_double(edit rng, cheat, double, barns)
-  film.shoot(edit rng, spells).map(frame => commentary(spells, frame))
+  film.shoot(edit rng, spells).map(frame => commentary(spells, frame, Names()))
 }
 
 test "the commentary would be the same, word for word, if the double were the cheat" (
@@ -96,12 +96,24 @@ test "in stages 2 and 3, counting captions leaves the cheat and a double" {
   (stage, turns, mishaps) = each((Stage.second, 2, 1), (Stage.third, 3, 0))
   for seed in List.filled_by(100, seed => u32(seed)) + [4_294_967_295] {
     ride = Ride.for_stage(seed, stage)
-    lines = ride.frames.map(frame => commentary(ride.spells, frame))
+    lines = ride.frames.map(frame => commentary(ride.spells, frame, Names()))
     suspects = Rider.all.filter(rider => {
       counted(lines, rider) == Mentions { turns, surges: turns, bends: 0, mishaps }
     })
 
     expect suspects.has(ride.cheat) and suspects.size >= 2
     expect Rider.all.all(rider => mentions(ride.spells, rider) == counted(lines, rider))
+  }
+}
+
+test "a new name changes nothing else in a caption" (seed: u32, stage: Stage) {
+  ride = Ride.for_stage(seed, stage)
+  for frame in ride.frames {
+    told = [Names(), Names.parse("Zacharia")].map(names => {
+      (front, trouble) = hindsight(ride.spells, frame, ride.cheat, names)
+      "{commentary(ride.spells, frame, names)} {front.text} {trouble.text}"
+    })
+
+    expect told[1] == told[0].replace("Ada", "Zacharia")
   }
 }

@@ -1,6 +1,7 @@
 // The last kilometer, and what the other five do about the cheat.
 import ./excuses { Excuse }
 import ./line
+import ./names { Names }
 import ./ride { Ride }
 import ./riders { Figure, Rider }
 import ./road { Road, Roadside }
@@ -15,11 +16,11 @@ const stranded_frames = 8
 const mutiny_frames = 10
 const sprint_frames = 12
 
-pub fn last_kilometer(outing: Ride) -> List<Panel> {
+pub fn last_kilometer(outing: Ride, names: Names) -> List<Panel> {
   start = outing.spells[0].order
   order = rota.rotated(start, start.find(outing.cheat) else panic("the cheat is in the line"))
   excuse = own_excuse(outing)
-  name = outing.cheat.title
+  name = names.of(outing.cheat)
   List.filled_by(stranded_frames + mutiny_frames + sprint_frames, frame => {
     if frame < stranded_frames {
       lines = (

@@ -23,7 +23,7 @@ claim before Press.print(_, sheets) {
 
 // Nor is there a verdict, a dodge's caption or a branded rider, which would tell without color.
 claim before show.verdict(_, _) { hear_accusation returned _ }
-claim before captions.hindsight(_, _, _) { hear_accusation returned _ }
+claim before captions.hindsight(_, _, _, _) { hear_accusation returned _ }
 claim before Figure.brand(_, _, _, _) { hear_accusation returned _ }
 
 // Six cyclists take turns in the wind. Watch for a minute, and name the one who doesn't.
@@ -140,9 +140,13 @@ fn play(press: Press, seed: u32) {
 }
 
 fn print_finish(press: Press, seed: u32, ride: Ride) {
-  press.print(show.epilogue("The last kilometer", finish.last_kilometer(ride), ride.cheat))
+  press.print(show.epilogue("The last kilometer", finish.last_kilometer(ride, Names()), ride.cheat))
   press.print(
-    show.epilogue("The prize-giving", revenge.for_ride(seed).panels(ride.cheat), ride.cheat)
+    show.epilogue(
+      "The prize-giving",
+      revenge.for_ride(seed).panels(ride.cheat, Names()),
+      ride.cheat,
+    )
   )
 }
 
@@ -173,7 +177,7 @@ fn play_stage(press: Press, edit input: io.Reader, seed: u32, stage: Stage) -> (
   }
 
   claim before show.stage_verdict(_, _) { hear_accusation returned _ }
-  claim before captions.hindsight(_, _, _) { hear_accusation returned _ }
+  claim before captions.hindsight(_, _, _, _) { hear_accusation returned _ }
   claim before Figure.brand(_, _, _, _) { hear_accusation returned _ }
 
   // There's one ride, which the tour's number fixes, and every viewing is laid out from it.

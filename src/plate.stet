@@ -60,14 +60,15 @@ pub fn Plate.write(edit self, x: Int, y: Int, text: Str, ink: Ink, ground: Ink =
   for offset, glyph in text.char_list() { @put(x + offset, y, Cell(glyph, ink, ground)) }
 }
 
-// Adds a line of words at the bottom, inside a margin of one column.
+// Adds a line of words at the bottom, after a margin of one column. With a long name in it, the
+// line may reach the right edge.
 pub fn Plate.add_line(edit self, text: Str, ink: Ink = :black, ground: Ink = :paper) {
   claim @rows.size == (old self).rows.size + 1
   claim every other: Ink {
     if other != ink and other != ground and (old self).lacks(other) { @lacks(other) }
   }
 
-  if text.char_count() > width - 2 { panic("a caption is too long for the page") }
+  if text.char_count() > width - 1 { panic("a caption is too long for the page") }
   @rows.push([Cell(' ', ink, ground); width])
   @write(1, @rows.size - 1, text, ink, ground)
 }

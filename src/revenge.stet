@@ -1,5 +1,6 @@
 // The prize-giving, where the five arrange for the cheat to catch up on some wind.
 import ./finish { Panel }
+import ./names { Names }
 import ./riders { Figure, Rider }
 import ./road { Road }
 import ./scene { Scene }
@@ -12,8 +13,9 @@ const tilt = 2
 
 pub fn for_ride(seed: u32) -> Revenge { Revenge.all[Int(seed) % Revenge.all.size] }
 
-pub fn Revenge.panels(self, cheat: Rider) -> List<Panel> {
-  List.filled_by(frames, frame => Panel { scene: @scene(cheat, frame), lines: @story(cheat.title) })
+pub fn Revenge.panels(self, cheat: Rider, names: Names) -> List<Panel> {
+  lines = @story(names.of(cheat))
+  List.filled_by(frames, frame => Panel { scene: @scene(cheat, frame), lines })
 }
 
 fn Revenge.story(self, name: Str) -> (Text, Text) {

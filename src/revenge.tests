@@ -1,13 +1,23 @@
-import ./names { Names }
+import ./plate { Plate }
 
 test "in every revenge the cheat is in the wind, and all six can be seen" {
   cheat = each(Rider.ada, Rider.fay)
-  for panel in each(Revenge.all).panels(cheat) {
+  for panel in each(Revenge.all).panels(cheat, Names()) {
     expect panel.scene.is_exposed(panel.scene.figure(cheat))
     picture = panel.scene.draw(Names()).print(:plain)
     expect picture.count("(_)(_)") == 6 and Rider.all.all(rider => picture.contains(rider.title))
     expect panel.lines.0.char_count() <= 78 and panel.lines.1.char_count() <= 78
   }
+}
+
+test "every revenge is told whole, even with the longest name" {
+  revenge = each(Revenge.all)
+  (above, below) = revenge.panels(:ada, Names.parse("Zacharia"))[0].lines
+  var block = Plate(0)
+  block.add_line(above)
+  block.add_line(below)
+  usual = revenge.story("Ada")
+  expect block.print(:plain) == " {usual.0}\n {usual.1}\n".replace("Ada", "Zacharia")
 }
 
 test "the five enjoy the weathervane and the cake from shelter" {

@@ -1,3 +1,5 @@
+import ./names { Names }
+
 test "every seed gives a fair ride, and the same one each time" (seed: u32) {
   ride = Ride(seed)
   expect is_fair(ride.frames, ride.cheat)
@@ -45,7 +47,7 @@ test "ride 7 keeps its cheat, its tally and its dodges" {
 
   var dodges = List<Text>()
   for frame in outing.frames {
-    (front, mishap) = captions.hindsight(outing.spells, frame, outing.cheat)
+    (front, mishap) = captions.hindsight(outing.spells, frame, outing.cheat, Names())
     for caption in [front, mishap] {
       if caption.is_dodge { _ = dodges.push_unique(caption.text) }
     }

@@ -101,7 +101,7 @@ pub fn first_viewing(spells: [Spell], frames: [Frame], stage: Stage? = none) -> 
   claim every sheet in result { sheet.has_no_vermilion() }
 
   frames.map(frame => {
-    (front, mishap) = captions.commentary(spells, frame)
+    (front, mishap) = captions.commentary(spells, frame, Names())
     var block = framed(heading("The ride", stage, frame, frames.size), frame.scene.draw(Names()))
     block.add_line(front)
     block.add_line(mishap)
@@ -166,7 +166,7 @@ pub fn stage_verdict(outing: Ride, outcome: Outcome) -> Sheet {
   block.add_line(ruling(outing, outcome.verdict()))
   block.add_line("It was {outing.cheat.title}. You earn {points(outcome)}.", :vermilion)
   block.add_line("")
-  dodges = captions.dodges(outing.spells, outing.frames, outing.cheat)
+  dodges = captions.dodges(outing.spells, outing.frames, outing.cheat, Names())
   if dodges.size != 3 { panic("a cheat dodges three turns") }
 
   // The longest caption leaves no room on its line for the frame.
@@ -192,7 +192,7 @@ pub fn replay(outing: Ride, stage: Stage? = none) -> List<Sheet> {
   outing.frames.map(frame => {
     picture = frame.scene.draw_exposing(outing.cheat, Names())
     var block = framed(heading("The replay", stage, frame, outing.frames.size), picture)
-    (front, mishap) = captions.hindsight(outing.spells, frame, outing.cheat)
+    (front, mishap) = captions.hindsight(outing.spells, frame, outing.cheat, Names())
     for at, caption in [front, mishap] {
       invariant block.rows.size == 1 + picture.rows.size + at
 
