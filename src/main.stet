@@ -22,7 +22,7 @@ claim before Press.print(_, sheets) {
 }
 
 // Nor is there a verdict, a dodge's caption or a branded rider, which would tell without color.
-claim before show.verdict(_, _) { hear_accusation returned _ }
+claim before show.verdict(_, _, _) { hear_accusation returned _ }
 claim before captions.hindsight(_, _, _, _) { hear_accusation returned _ }
 claim before Figure.brand(_, _, _, _) { hear_accusation returned _ }
 
@@ -67,6 +67,7 @@ fn hear_accusation(
   edit input: io.Reader,
   viewing: [Sheet],
   edit look: SecondLook,
+  names: Names,
 ) -> Rider? {
   // It gives up only when the input ends, and accuses only the rider who was read from a line.
   claim if succeeds and result is none { last io.Reader.read_line returned none }
@@ -79,47 +80,47 @@ fn hear_accusation(
   claim if old look != :unused { look_again never called }
   claim if succeeds and old look == :unused { (look == :used) == (look_again called) }
 
-  press.print([show.question(look == :unused)])
+  press.print([show.question(names, look == :unused)])
   loop {
     invariant look == old look or (old look == :unused and look == :used)
     invariant look_again.calls.size == if look == old look { 0 } else { 1 }
 
     line = try input.read_line()
-    if accusation.read(line, Names()) is some(rider) { return rider }
-    if look == :not_offered or accusation.read_command(line, Names()) != :again {
-      press.print([show.question_again(look == :unused)])
+    if accusation.read(line, names) is some(rider) { return rider }
+    if look == :not_offered or accusation.read_command(line, names) != :again {
+      press.print([show.question_again(names, look == :unused)])
     } else if look == :used {
       press.print([show.no_third_look()])
     } else {
       look = :used
-      look_again(press, viewing)
+      look_again(press, viewing, names)
     }
   }
 }
 
-fn look_again(press: Press, viewing: [Sheet]) {
+fn look_again(press: Press, viewing: [Sheet], names: Names) {
   press.print(viewing)
-  press.print([show.question()])
+  press.print([show.question(names)])
 }
 
-fn play(press: Press, seed: u32) {
+fn play(press: Press, seed: u32, names: Names) {
   // The game prints nothing but sheets.
   claim never uses Stdout except [Press.print]
 
   // There's one ride, and it's the one with this number. Both viewings are laid out from it.
   claim Ride.new.calls.size <= 1
   claim before Ride.new(number) { number == seed }
-  claim before show.first_viewing(spells, frames) {
+  claim before show.first_viewing(spells, frames, _) {
     last Ride.new returned dealt and spells == dealt.spells and frames == dealt.frames
   }
 
-  claim before show.replay(outing) { last Ride.new returned dealt and outing == dealt }
-  claim before hear_accusation(_, _, _, _) { show.first_viewing returned _ }
+  claim before show.replay(outing, _) { last Ride.new returned dealt and outing == dealt }
+  claim before hear_accusation(_, _, _, _, _) { show.first_viewing returned _ }
   claim if succeeds { show.verdict called and show.replay called }
   claim look_again never called
 
   // The verdict is laid out as right just when the player accused that ride's cheat.
-  claim before show.verdict(outing, judged) {
+  claim before show.verdict(outing, judged, _) {
     last Ride.new returned dealt
       and outing == dealt
       and last hear_accusation returned accused
@@ -127,91 +128,97 @@ fn play(press: Press, seed: u32) {
   }
 
   ride = Ride(seed)
-  press.print([show.title(seed)])
-  viewing = show.first_viewing(ride.spells, ride.frames)
+  press.print([show.title(seed, names)])
+  viewing = show.first_viewing(ride.spells, ride.frames, names)
   press.print(viewing)
   var input = io.stdin(), look = SecondLook.not_offered
-  verdict = accusation.judge(hear_accusation(press, edit input, viewing, edit look), ride.cheat)
-  press.print([show.verdict(ride, verdict)])
-  press.print(show.replay(ride))
-  press.print([show.reckoning(ride)])
-  print_finish(press, seed, ride)
+  accused = hear_accusation(press, edit input, viewing, edit look, names)
+  verdict = accusation.judge(accused, ride.cheat)
+  press.print([show.verdict(ride, verdict, names)])
+  press.print(show.replay(ride, names))
+  press.print([show.reckoning(ride, names)])
+  print_finish(press, seed, ride, names)
   press.print([show.colophon(seed)])
 }
 
-fn print_finish(press: Press, seed: u32, ride: Ride) {
-  press.print(show.epilogue("The last kilometer", finish.last_kilometer(ride, Names()), ride.cheat))
-  press.print(
-    show.epilogue(
-      "The prize-giving",
-      revenge.for_ride(seed).panels(ride.cheat, Names()),
-      ride.cheat,
-    )
-  )
+fn print_finish(press: Press, seed: u32, ride: Ride, names: Names) {
+  last_kilometer = finish.last_kilometer(ride, names)
+  press.print(show.epilogue("The last kilometer", last_kilometer, ride.cheat, names))
+  prize_giving = revenge.for_ride(seed).panels(ride.cheat, names)
+  press.print(show.epilogue("The prize-giving", prize_giving, ride.cheat, names))
 }
 
-fn play_tour(press: Press, seed: u32) {
+fn play_tour(press: Press, seed: u32, names: Names) {
   claim never uses Stdout except [Press.print]
 
   // The standings are of just the stages that were played, each as it was called.
-  claim before show.standings(_, scored) {
+  claim before show.standings(_, scored, _) {
     scored.outcomes.size == play_stage.calls.size
-      and every play_stage(_, _, _, _) returned played { scored.outcomes.has(played.0) }
+      and every play_stage(_, _, _, _, _) returned played { scored.outcomes.has(played.0) }
   }
 
   var input = io.stdin(), card = Scorecard()
   for stage in Stage.all {
-    (outcome, goes_on) = play_stage(press, edit input, seed, stage)
+    (outcome, goes_on) = play_stage(press, edit input, seed, stage, names)
     card.record(outcome)
     if not goes_on { break }
   }
 
-  press.print([show.standings(seed, card)])
+  press.print([show.standings(seed, card, names)])
 }
 
 // Returns how the stage was called, and whether the player chose to go on.
-fn play_stage(press: Press, edit input: io.Reader, seed: u32, stage: Stage) -> (Outcome, Bool) {
+fn play_stage(
+  press: Press,
+  edit input: io.Reader,
+  seed: u32,
+  stage: Stage,
+  names: Names,
+) -> (Outcome, Bool) {
   // The rules at the top of this file start again for each stage.
   claim before Press.print(_, sheets) {
     hear_accusation returned _ or every sheet in sheets { sheet.has_no_vermilion() }
   }
 
-  claim before show.stage_verdict(_, _) { hear_accusation returned _ }
+  claim before show.stage_verdict(_, _, _) { hear_accusation returned _ }
   claim before captions.hindsight(_, _, _, _) { hear_accusation returned _ }
   claim before Figure.brand(_, _, _, _) { hear_accusation returned _ }
 
   // There's one ride, which the tour's number fixes, and every viewing is laid out from it.
   claim Ride.for_stage.calls.size <= 1
   claim before Ride.for_stage(number, which) { number == seed and which == stage }
-  claim before show.first_viewing(spells, frames, _) {
+  claim before show.first_viewing(spells, frames, _, _) {
     last Ride.for_stage returned dealt and spells == dealt.spells and frames == dealt.frames
   }
 
-  claim before look_again(_, sheets) { last show.first_viewing returned first and sheets == first }
-  claim before show.replay(outing, _) { last Ride.for_stage returned dealt and outing == dealt }
+  claim before look_again(_, sheets, _) {
+    last show.first_viewing returned first and sheets == first
+  }
+
+  claim before show.replay(outing, _, _) { last Ride.for_stage returned dealt and outing == dealt }
 
   // It's judged once. The verdict and the score both go by what the player really did.
   claim hear_accusation.calls.size <= 1 and show.stage_verdict.calls.size <= 1
-  claim before show.stage_verdict(outing, judged) {
+  claim before show.stage_verdict(outing, judged, _) {
     last Ride.for_stage returned dealt and outing == dealt and is_as_played(judged, stage)
   }
 
   claim if succeeds { is_as_played(result.0, stage) }
 
   ride = Ride.for_stage(seed, stage)
-  press.print([show.stage_title(seed, stage)])
-  viewing = show.first_viewing(ride.spells, ride.frames, stage)
+  press.print([show.stage_title(seed, stage, names)])
+  viewing = show.first_viewing(ride.spells, ride.frames, names, stage)
   press.print(viewing)
   var look = SecondLook.unused
-  accused = hear_accusation(press, edit input, viewing, edit look)
+  accused = hear_accusation(press, edit input, viewing, edit look, names)
   outcome = Outcome { stage, cheat: ride.cheat, accused, looked_twice: look == :used }
-  verdict = show.stage_verdict(ride, outcome)
+  verdict = show.stage_verdict(ride, outcome, names)
   press.print([verdict])
 
   // If nobody is accused, the input has ended. A terminal would wait for more if it were read
   // again.
-  goes_on = accused is not none and hear_choice(press, edit input, ride, stage, verdict)
-  if goes_on and stage == :third { print_finish(press, seed, ride) }
+  goes_on = accused is not none and hear_choice(press, edit input, ride, stage, verdict, names)
+  if goes_on and stage == :third { print_finish(press, seed, ride, names) }
   (outcome, goes_on)
 }
 
@@ -232,16 +239,17 @@ fn hear_choice(
   ride: Ride,
   stage: Stage,
   verdict: Sheet,
+  names: Names,
 ) -> Bool {
   var spare_rows = verdict.spare_rows()
   loop {
     line = input.read_line() else return false
-    match accusation.read_command(line, Names()) {
+    match accusation.read_command(line, names) {
       some(:next) => return true
       some(:stop) => return false
       some(:replay) => {
-        press.print(show.replay(ride, stage))
-        press.print([show.reckoning(ride)])
+        press.print(show.replay(ride, names, stage))
+        press.print([show.reckoning(ride, names)])
         spare_rows = 0
       }
       some(:again) | none => spare_rows -= echoed_rows(line)
@@ -270,7 +278,11 @@ fn main() -> u8 {
   // A chosen seed is kept short enough to pass on to a friend.
   seed = options.ride else u32(Random.below(1_000_000))
   press = Press { support: color_support(options.color), frame_time }
-  (if options.tour { play_tour(press, seed) } else { play(press, seed) }) catch e {
+  (if options.tour {
+    play_tour(press, seed, Names())
+  } else {
+    play(press, seed, Names())
+  }) catch e {
     // A reader that has seen enough, such as `head`, needs no message.
     if e is io.Error { reason: :closed, .. } { return 141 }
     return io.report(1, "skipped: {e}")

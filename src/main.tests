@@ -574,7 +574,8 @@ test "each stage has its own second look, and no answer changes the stages" with
 
   stages = Stage.all.flat_map(stage => {
     ride = Ride.for_stage(7, stage)
-    show.first_viewing(ride.spells, ride.frames, stage).map(sheet => sheet.block.print(:plain))
+    show.first_viewing(ride.spells, ride.frames, Names(), stage)
+      .map(sheet => sheet.block.print(:plain))
   })
 
   with_game(() => {

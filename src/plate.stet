@@ -3,6 +3,7 @@ import colors { ColorSupport }
 import ./ink { Ink }
 
 pub const width = 80
+const line_width = width - 1
 
 // `plain` is printed in place of `glyph` where there's no color to help it.
 pub data Cell { glyph: Char, plain: Char, ink: Ink, ground: Ink }
@@ -68,9 +69,20 @@ pub fn Plate.add_line(edit self, text: Str, ink: Ink = :black, ground: Ink = :pa
     if other != ink and other != ground and (old self).lacks(other) { @lacks(other) }
   }
 
-  if text.char_count() > width - 1 { panic("a caption is too long for the page") }
+  if text.char_count() > line_width { panic("a caption is too long for the page") }
   @rows.push([Cell(' ', ink, ground); width])
   @write(1, @rows.size - 1, text, ink, ground)
+}
+
+// Adds both parts as one line if they fit, and otherwise as two.
+pub fn Plate.add_folded(edit self, start: Str, end: Str, ink: Ink = :black, ground: Ink = :paper) {
+  whole = "{start} {end}"
+  if whole.char_count() <= line_width {
+    @add_line(whole, ink, ground)
+  } else {
+    @add_line(start, ink, ground)
+    @add_line(end, ink, ground)
+  }
 }
 
 pub fn Plate.add_plate(edit self, below: Plate) {

@@ -19,3 +19,11 @@ test "without color, a cell prints its plain glyph" {
   plate.add_line("A caption.")
   expect plate.print(each(:plain, :no_color)) == "▀\n A caption.\n"
 }
+
+test "a line is folded only when it would pass the right edge" {
+  (size, gap) = each((39, " "), (40, "\n "))
+  (start, end) = ("a".repeat(39), "b".repeat(size))
+  var block = Plate(0)
+  block.add_folded(start, end)
+  expect block.print(:plain) == " {start}{gap}{end}\n"
+}

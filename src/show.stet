@@ -34,7 +34,7 @@ pub fn framed(heading: Str, picture: Plate) -> Plate {
   block
 }
 
-pub fn title(seed: u32) -> Sheet {
+pub fn title(seed: u32, names: Names) -> Sheet {
   claim result.has_no_vermilion()
 
   var block = framed("Ride {seed}", signboard(10))
@@ -44,11 +44,11 @@ pub fn title(seed: u32) -> Sheet {
   block.add_line("")
   block.add_line("Honest riders have mishaps too, so never mind the excuses. You have one")
   block.add_line("minute to notice who is never seen sweating at the front.")
-  block.add_plate(lineup())
+  block.add_plate(lineup(names))
   Sheet { block, beats: 20 }
 }
 
-pub fn stage_title(seed: u32, stage: Stage) -> Sheet {
+pub fn stage_title(seed: u32, stage: Stage, names: Names) -> Sheet {
   claim result.has_no_vermilion()
 
   var block = framed("Tour {seed}, {stage.label()}: {stage.title}", signboard(9))
@@ -61,7 +61,7 @@ pub fn stage_title(seed: u32, stage: Stage) -> Sheet {
     "{stage.stake} points are at stake. For a second look, type \"again\" at the question."
   )
   block.add_line("You get one a stage, and it halves the points.")
-  block.add_plate(lineup())
+  block.add_plate(lineup(names))
   Sheet { block, beats: 20 }
 }
 
@@ -83,13 +83,13 @@ fn signboard(height: Size) -> Plate {
 }
 
 // The six riders side by side, each above the name of their color.
-fn lineup() -> Plate {
+fn lineup(names: Names) -> Plate {
   claim result.lacks(:vermilion)
 
   var block = Plate(6)
   for place, rider in Rider.all {
     x = 10 + 12 * place
-    Figure { rider, x, y: 2 }.draw(edit block, 0, Names())
+    Figure { rider, x, y: 2 }.draw(edit block, 0, names)
     block.write(x - rider.color.size / 2 - rider.color.size % 2, 4, rider.color, :black)
   }
 
@@ -97,12 +97,17 @@ fn lineup() -> Plate {
 }
 
 // This isn't told who the cheat is, so it can't print them any differently.
-pub fn first_viewing(spells: [Spell], frames: [Frame], stage: Stage? = none) -> List<Sheet> {
+pub fn first_viewing(
+  spells: [Spell],
+  frames: [Frame],
+  names: Names,
+  stage: Stage? = none,
+) -> List<Sheet> {
   claim every sheet in result { sheet.has_no_vermilion() }
 
   frames.map(frame => {
-    (front, mishap) = captions.commentary(spells, frame, Names())
-    var block = framed(heading("The ride", stage, frame, frames.size), frame.scene.draw(Names()))
+    (front, mishap) = captions.commentary(spells, frame, names)
+    var block = framed(heading("The ride", stage, frame, frames.size), frame.scene.draw(names))
     block.add_line(front)
     block.add_line(mishap)
     Sheet { block }
@@ -111,21 +116,21 @@ pub fn first_viewing(spells: [Spell], frames: [Frame], stage: Stage? = none) -> 
 
 const second_look = `Or type "again" for a second look, at half the points.`
 
-pub fn question(offers_look: Bool = false) -> Sheet {
+pub fn question(names: Names, offers_look: Bool = false) -> Sheet {
   claim result.has_no_vermilion()
 
-  var block = framed("One kilometer to go", lineup())
+  var block = framed("One kilometer to go", lineup(names))
   block.add_line("Who skipped their turn? Type a name or a color.")
   if offers_look { block.add_line(second_look) }
   Sheet { block, beats: 0 }
 }
 
-pub fn question_again(offers_look: Bool = false) -> Sheet {
+pub fn question_again(names: Names, offers_look: Bool = false) -> Sheet {
   claim result.has_no_vermilion()
 
   var block = Plate(0)
-  names = Rider.all.map(rider => rider.title).join(", ")
-  block.add_line("Type just one name or color: {names}.")
+  listed = Rider.all.map(rider => names.of(rider)).join(", ")
+  block.add_folded("Type just one name or color:", "{listed}.")
   if offers_look { block.add_line(second_look) }
   Sheet { block, beats: 0 }
 }
@@ -138,10 +143,10 @@ pub fn no_third_look() -> Sheet {
   Sheet { block, beats: 0 }
 }
 
-pub fn verdict(outing: Ride, judged: Verdict) -> Sheet {
-  cheat = outing.cheat.title
+pub fn verdict(outing: Ride, judged: Verdict, names: Names) -> Sheet {
+  cheat = names.of(outing.cheat)
   var block = framed("The verdict", Plate(1))
-  block.add_line(ruling(outing, judged))
+  block.add_line(ruling(outing, judged, names))
   block.add_line(
     "It was {cheat}. Here is the same ride again, with {cheat} in vermilion.",
     :vermilion,
@@ -150,23 +155,23 @@ pub fn verdict(outing: Ride, judged: Verdict) -> Sheet {
   Sheet { block, beats: 10 }
 }
 
-fn ruling(outing: Ride, judged: Verdict) -> Text {
+fn ruling(outing: Ride, judged: Verdict, names: Names) -> Text {
   match judged {
-    :caught => "Quite right. {outing.cheat.title} is shocked, and not at all out of breath."
+    :caught => "Quite right. {names.of(outing.cheat)} is shocked, and not at all out of breath."
     :wronged(rider) => {
       turns = outing.spells.count(spell => spell.leader() == rider and spell.stretch != :barn)
-      "Wrong. {rider.title} took {turns} turns in the wind, and is too tired to be hurt."
+      "Wrong. {names.of(rider)} took {turns} turns in the wind, and is too tired to be hurt."
     }
     :no_charge => "You name nobody, which suits one rider very well."
   }
 }
 
-pub fn stage_verdict(outing: Ride, outcome: Outcome) -> Sheet {
+pub fn stage_verdict(outing: Ride, outcome: Outcome, names: Names) -> Sheet {
   var block = framed(with_stage("The verdict", outcome.stage), Plate(1))
-  block.add_line(ruling(outing, outcome.verdict()))
-  block.add_line("It was {outing.cheat.title}. You earn {points(outcome)}.", :vermilion)
+  block.add_line(ruling(outing, outcome.verdict(), names))
+  block.add_line("It was {names.of(outing.cheat)}. You earn {points(outcome)}.", :vermilion)
   block.add_line("")
-  dodges = captions.dodges(outing.spells, outing.frames, outing.cheat, Names())
+  dodges = captions.dodges(outing.spells, outing.frames, outing.cheat, names)
   if dodges.size != 3 { panic("a cheat dodges three turns") }
 
   // The longest caption leaves no room on its line for the frame.
@@ -188,11 +193,11 @@ pub fn choice() -> Sheet {
 
 fn points(outcome: Outcome) -> Text { outcome.points().with_noun("point", "points") }
 
-pub fn replay(outing: Ride, stage: Stage? = none) -> List<Sheet> {
+pub fn replay(outing: Ride, names: Names, stage: Stage? = none) -> List<Sheet> {
   outing.frames.map(frame => {
-    picture = frame.scene.draw_exposing(outing.cheat, Names())
+    picture = frame.scene.draw_exposing(outing.cheat, names)
     var block = framed(heading("The replay", stage, frame, outing.frames.size), picture)
-    (front, mishap) = captions.hindsight(outing.spells, frame, outing.cheat, Names())
+    (front, mishap) = captions.hindsight(outing.spells, frame, outing.cheat, names)
     for at, caption in [front, mishap] {
       invariant block.rows.size == 1 + picture.rows.size + at
 
@@ -208,28 +213,30 @@ pub fn replay(outing: Ride, stage: Stage? = none) -> List<Sheet> {
 }
 
 // A bar for each rider, with a column for each frame that they spent in the wind.
-pub fn reckoning(outing: Ride) -> Sheet {
+pub fn reckoning(outing: Ride, names: Names) -> Sheet {
   var bars = Plate(Rider.all.size + 2)
+  longest = Rider.all.map(rider => names.of(rider).size).max() else panic("there are six riders")
   for place, rider in Rider.all.sorted_by(rider => -ride.frames_in_wind(outing.frames, rider)) {
     total = ride.frames_in_wind(outing.frames, rider)
     leading = ride.frames_leading_in_wind(outing.frames, rider)
     y = place + 1
     if rider == outing.cheat {
-      bars.write(1, y, rider.title, :paper, :vermilion)
+      bars.write(1, y, names.of(rider), :paper, :vermilion)
     } else {
-      bars.write(1, y, rider.title, rider.lettering, rider.jersey)
+      bars.write(1, y, names.of(rider), rider.lettering, rider.jersey)
     }
 
-    bars.write(6, y, "{"▇".repeat(leading)}{"░".repeat(total - leading)} {total}", :indigo)
+    bar = "▇".repeat(leading) + "░".repeat(total - leading)
+    bars.write(longest + 3, y, "{bar} {total}", :indigo)
   }
 
   bars.add_line("▇ at the front   ░ anywhere else", :indigo)
   Sheet { block: framed("Frames spent in the wind", bars), beats: 12 }
 }
 
-pub fn epilogue(name: Str, panels: [Panel], cheat: Rider) -> List<Sheet> {
+pub fn epilogue(name: Str, panels: [Panel], cheat: Rider, names: Names) -> List<Sheet> {
   panels.map(panel => {
-    var block = framed(name, panel.scene.draw_exposing(cheat, Names()))
+    var block = framed(name, panel.scene.draw_exposing(cheat, names))
     block.add_line(panel.lines.0)
     block.add_line(panel.lines.1)
     Sheet { block }
@@ -242,10 +249,10 @@ pub fn colophon(seed: u32) -> Sheet {
   Sheet { block, beats: 0 }
 }
 
-pub fn standings(seed: u32, card: Scorecard) -> Sheet {
+pub fn standings(seed: u32, card: Scorecard, names: Names) -> Sheet {
   var block = framed("The standings", Plate(1))
   for at, stage in Stage.all {
-    account = card.outcomes.get(at).map(outcome => standing(outcome)) else "not ridden"
+    account = card.outcomes.get(at).map(outcome => standing(outcome, names)) else "not ridden"
     block.add_line("Stage {stage.number}: {account}")
   }
 
@@ -257,10 +264,11 @@ pub fn standings(seed: u32, card: Scorecard) -> Sheet {
   Sheet { block, beats: 0 }
 }
 
-fn standing(outcome: Outcome) -> Text {
-  accused = outcome.accused?.title else "nobody"
+fn standing(outcome: Outcome, names: Names) -> Text {
+  cheat = names.of(outcome.cheat)
+  accused = outcome.accused.map(rider => names.of(rider)) else "nobody"
   looks = if outcome.looked_twice { "twice" } else { "once" }
-  "{outcome.cheat.title} cheated. You looked {looks} and accused {accused}, for {points(outcome)}."
+  "{cheat} cheated. You looked {looks} and accused {accused}, for {points(outcome)}."
 }
 
 table remark(total: Int) -> Str {

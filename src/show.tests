@@ -1,6 +1,6 @@
 test "the title and each frame are 23 rows, and have no vermilion before the accusation" {
   ride = Ride(u32(each(0..4)))
-  for sheet in [title(4_294_967_295)] + first_viewing(ride.spells, ride.frames) {
+  for sheet in [title(4_294_967_295, Names())] + first_viewing(ride.spells, ride.frames, Names()) {
     expect sheet.block.rows.size == 23
     expect sheet.block.rows.all(
       row => row.all(cell => cell.ink != :vermilion and cell.ground != :vermilion)
@@ -11,8 +11,8 @@ test "the title and each frame are 23 rows, and have no vermilion before the acc
 test "the replay is the very same ride, but for the ink on the cheat" {
   set_time_limit(120s)
   outing = Ride.for_stage(u32(each(0..4)), each(Stage.all))
-  first = first_viewing(outing.spells, outing.frames)
-  again = replay(outing)
+  first = first_viewing(outing.spells, outing.frames, Names())
+  again = replay(outing, Names())
   expect again.size == first.size
   for at, frame in outing.frames {
     cheat = frame.scene.figure(outing.cheat)
@@ -32,7 +32,7 @@ test "the replay is the very same ride, but for the ink on the cheat" {
 }
 
 test "without color, the replay fills in the cheat's wheels" {
-  for sheet in replay(Ride(7)) {
+  for sheet in replay(Ride(7), Names()) {
     printed = sheet.block.print(:plain)
     expect printed.count("(#)(#)") == 1 and printed.count("(_)(_)") == 5
   }
@@ -40,7 +40,7 @@ test "without color, the replay fills in the cheat's wheels" {
 
 test "the reckoning has the cheat last, with no time at the front" (seed: u32) {
   outing = Ride(seed)
-  bars = reckoning(outing).block.print(:plain).lines()[2..8]
+  bars = reckoning(outing, Names()).block.print(:plain).lines()[2..8]
   expect bars[5].starts_with(" {outing.cheat.title}") and not bars[5].contains("▇")
   for bar in bars {
     expect bar.words().last()?.to_int() == bar.count("▇") + bar.count("░")
@@ -56,7 +56,7 @@ test "a wronged rider is credited with just the turns that they were seen to tak
     })
 
     turns = Set.of(in_wind.map(frame => frame.spell)).size
-    expect verdict(outing, :wronged(rider)).block
+    expect verdict(outing, :wronged(rider), Names()).block
       .print(:plain)
       .contains("Wrong. {rider.title} took {turns} turns in the wind")
   }
@@ -65,20 +65,20 @@ test "a wronged rider is credited with just the turns that they were seen to tak
 test "every verdict names the cheat, and only one says that you're right" {
   outing = Ride(7)
   judged = each(Verdict.caught, Verdict.wronged(:ada), Verdict.no_charge)
-  words = verdict(outing, judged).block.print(:plain)
+  words = verdict(outing, judged, Names()).block.print(:plain)
   expect words.contains("It was Eli. Here is the same ride again, with Eli in vermilion.")
   expect words.contains("right") == (judged == :caught)
   expect words.contains("Wrong") == (judged is :wronged(_))
 }
 
 test "the title's sign casts a wedge down the wind" {
-  rows = title(7).block.rows
+  rows = title(7, Names()).block.rows
   expect rows[8][26..46].all(cell => cell.glyph == ' ')
 }
 
 test "the question shows each rider in their jersey, above a color that accuses them" {
   rider = each(Rider.all)
-  block = question().block
+  block = question(Names()).block
   lines = block.print(:plain).lines()
   x = lines[2].cut_text(rider.title).0.char_count()
   expect block.rows[2][x].ground == rider.jersey
@@ -86,7 +86,7 @@ test "the question shows each rider in their jersey, above a color that accuses 
 }
 
 test "the reckoning has only the cheat in vermilion" {
-  rows = reckoning(Ride(u32(each(0..4)))).block.rows[2..8]
+  rows = reckoning(Ride(u32(each(0..4))), Names()).block.rows[2..8]
   expect rows.map(row => row[1].ground == :vermilion) == [false, false, false, false, false, true]
 }
 
@@ -99,7 +99,7 @@ test "a stage's title has its name, the tour, the stake and the second look, and
     (Stage.third, "Stage 3 of 3: Cape Regret", 6),
   )
 
-  lines = lines_of(stage_title(4_294_967_295, stage))
+  lines = lines_of(stage_title(4_294_967_295, stage, Names()))
   expect lines.size == 23 and lines[0] == " Tour 4294967295, {top}"
   words = lines.join("\n")
   expect words.contains(" {stake} points are at stake.") and words.contains(`type "again"`)
@@ -108,8 +108,9 @@ test "a stage's title has its name, the tour, the stake and the second look, and
 
 test "stage 1 is the ride itself, with the stage in each frame's heading" {
   outing = Ride(7)
-  alone = first_viewing(outing.spells, outing.frames) + replay(outing)
-  staged = first_viewing(outing.spells, outing.frames, :first) + replay(outing, :first)
+  alone = first_viewing(outing.spells, outing.frames, Names()) + replay(outing, Names())
+  staged =
+    first_viewing(outing.spells, outing.frames, Names(), :first) + replay(outing, Names(), :first)
   expect staged.size == 240
   for at, sheet in staged {
     expect sheet.block.rows[1..] == alone[at].block.rows[1..]
@@ -121,7 +122,7 @@ test "stage 1 is the ride itself, with the stage in each frame's heading" {
 
 test "a stage's verdict has the points, and each dodge with its frame" {
   outcome = Outcome { stage: :first, cheat: :eli, accused: :eli, looked_twice: false }
-  expect lines_of(stage_verdict(Ride(7), outcome)) == [
+  expect lines_of(stage_verdict(Ride(7), outcome, Names())) == [
     " The verdict                      Stage 1 of 3",
     "",
     " Quite right. Eli is shocked, and not at all out of breath.",
@@ -148,8 +149,9 @@ test "a verdict's dodges begin where the cheat first leads or cries out" (seed: 
   starts = List
     .filled_by(outing.frames.size, at => at + 1)
     .filter(at => is_dodging[at] and not is_dodging[at - 1])
-  lines =
-    lines_of(stage_verdict(outing, Outcome { stage, cheat, accused: none, looked_twice: false }))
+  lines = lines_of(
+    stage_verdict(outing, Outcome { stage, cheat, accused: none, looked_twice: false }, Names())
+  )
   expect [lines[6], lines[8], lines[10]] == starts.map(at => "          It begins at frame {at}.")
   expect lines.count(line => line.ends_with("length of a barn.")) == Int(stage) + 1
 }
@@ -158,7 +160,7 @@ test "the standings say how each stage was called, and nothing of one that wasn'
   var card = Scorecard()
   card.record(Outcome { stage: :first, cheat: :eli, accused: :eli, looked_twice: true })
   card.record(Outcome { stage: :second, cheat: :cor, accused: :ada, looked_twice: false })
-  expect lines_of(standings(4_294_967_295, card)) == [
+  expect lines_of(standings(4_294_967_295, card, Names())) == [
     " The standings",
     "",
     " Stage 1: Eli cheated. You looked twice and accused Eli, for 1 point.",
@@ -173,3 +175,33 @@ test "the standings say how each stage was called, and nothing of one that wasn'
 }
 
 expect remark(each(0..=12)).char_count() <= 78
+
+const longest_names = "Annelies,Bernhard,Clarisse,Dominika,Emmanuel,Florence"
+
+test "the tally's bars begin in one column, after the longest name, and none is cut short" (
+  seed: u32,
+  stage: Stage,
+) {
+  (list, column) = each((longest_names, 11), ("Hanna,Jo", 8), ("Jo", 6))
+  (outing, names) = (Ride.for_stage(seed, stage), Names.parse(list))
+  bars = lines_of(reckoning(outing, names)).map(bar => bar.replace("░", "▇"))
+  for rider in Rider.all {
+    total = ride.frames_in_wind(outing.frames, rider)
+    expect bars.has(" {names.of(rider)}".pad_end(column) + "{"▇".repeat(total)} {total}")
+  }
+}
+
+test "the longest names fit in the question, the verdicts and the standings" {
+  names = Names.parse(longest_names)
+  printed = question_again(names).block.print(:plain)
+  expect printed == " Type just one name or color:\n {longest_names.replace(",", ", ")}.\n"
+  expect lines_of(verdict(Ride(7), :wronged(:ada), names))[2..4] == [
+    " Wrong. Annelies took 2 turns in the wind, and is too tired to be hurt.",
+    " It was Emmanuel. Here is the same ride again, with Emmanuel in vermilion.",
+  ]
+
+  var card = Scorecard()
+  card.record(Outcome { stage: :first, cheat: :eli, accused: :ada, looked_twice: true })
+  expect lines_of(standings(7, card, names))[2]
+    == " Stage 1: Emmanuel cheated. You looked twice and accused Annelies, for 0 points."
+}
