@@ -7,7 +7,7 @@ import terminal
 import ./accusation
 import ./captions
 import ./finish
-import ./names { Names }
+import ./names { Names, Unusable }
 import ./plate
 import ./revenge
 import ./ride { Ride }
@@ -32,11 +32,25 @@ data Options {
   tour: Bool,                  // play three stages for a score, with --ride as the tour's number
   frame_time: Duration?,       // how long each frame stays (default: 500ms, or 0s in a pipe)
   color: ColorChoice = :auto,  // when to print in color
+
+  // one to six names, as in Hanna,Jo,Kim, for the riders in yellow, green, purple, blue, black and
+  // pink (each has two to eight letters, from A to Z)
+  names: Text?,
 }
 
 type ColorChoice = auto | always | off
 
-Options is cli.Cli { color as "--color" }
+Options is cli.Cli { names as "--names LIST", color as "--color" }
+
+fn read_names(options: Options) -> Names {
+  list = options.names else return Names()
+  names = Names.parse(list)
+
+  // That word would accuse a rider instead of getting a second look. The tour's other words are
+  // never read at the question.
+  if options.tour and accusation.read("again", names) is not none { fail Unusable.again_in_tour }
+  names
+}
 
 fn color_support(choice: ColorChoice) -> ColorSupport {
   detected = terminal.palette(:output)
@@ -138,7 +152,7 @@ fn play(press: Press, seed: u32, names: Names) {
   press.print(show.replay(ride, names))
   press.print([show.reckoning(ride, names)])
   print_finish(press, seed, ride, names)
-  press.print([show.colophon(seed)])
+  press.print([show.colophon(seed, names)])
 }
 
 fn print_finish(press: Press, seed: u32, ride: Ride, names: Names) {
@@ -273,16 +287,13 @@ fn echoed_rows(line: [u8]) -> Int {
 
 fn main() -> u8 {
   options = cli.read<Options>("skipped") catch e { return cli.report(e) }
+  names = read_names(options) catch e { return cli.report(cli.invalid("skipped", "--names: {e}")) }
   frame_time = options.frame_time else if Terminal.is_terminal(:output) { 500ms } else { 0s }
 
   // A chosen seed is kept short enough to pass on to a friend.
   seed = options.ride else u32(Random.below(1_000_000))
   press = Press { support: color_support(options.color), frame_time }
-  (if options.tour {
-    play_tour(press, seed, Names())
-  } else {
-    play(press, seed, Names())
-  }) catch e {
+  (if options.tour { play_tour(press, seed, names) } else { play(press, seed, names) }) catch e {
     // A reader that has seen enough, such as `head`, needs no message.
     if e is io.Error { reason: :closed, .. } { return 141 }
     return io.report(1, "skipped: {e}")

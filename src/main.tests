@@ -403,7 +403,7 @@ test "the revenge is taken on the cheat, and the last line has the ride's number
   })
 }
 
-// The rest are tests of a tour.
+// The next tests are of a tour.
 const choice = "Type replay, next or stop."
 
 fn cheat_of(stage: Stage) -> Text { Ride.for_stage(7, stage).cheat.title }
@@ -641,5 +641,128 @@ test "the verdict is on the screen after a replay, and after any stray lines" wi
 
     type_line(game, "stop")
     expect screen(game).has(" Total: 0 of 12")
+  })
+}
+
+// The rest are tests of --names.
+const the_six = "--names Hanna,Jo,Kim,Luis,Marta,Noor"
+
+// The rows of every picture in both viewings.
+fn pictures(output: Str) -> Text {
+  pages = spectator.pages(output, "The ride") + spectator.pages(output, "The replay")
+  expect pages.size == 240
+  pages.flat_map(page => page.picture().map(row => spectator.text(row))).join("\n")
+}
+
+test "with new names, the pictures differ only in the jerseys" with scenarios {
+  set_time_limit(120s)
+  with_game(() => {
+    var expected = pictures(printed(7))
+    for at, letters in ["Han", "Jo ", "Kim", "Lui", "Mar", "Noo"] {
+      expected = expected.replace(Rider.all[at].title, letters)
+    }
+
+    expect pictures(run_command("--ride 7 --color always {the_six}").stdout) == expected
+  })
+}
+
+test "the verdict, the replay and the tally have the new names" with scenarios {
+  with_game(() => {
+    output = run_command("--ride 7 {the_six}", input: "marta\n").stdout
+    expect output.contains("\n Quite right. Marta is shocked, and not at all out of breath.\n")
+    expect output.contains("\n Dodge 1: Marta loses a cap, at the third attempt.\n")
+    expect Rider.all.all(rider => not output.contains(rider.title))
+
+    tally = output.cut_text("Frames spent in the wind").1 else panic("there's a tally")
+    bars = tally.lines()[2..8].map(bar => bar.replace("░", "▇"))
+    expect bars.all(bar => bar.find_bytes("▇") == 8)
+    expect bars.map(bar => bar.replace("▇", "").words().list().join(" "))
+      == ["Jo 44", "Kim 34", "Hanna 25", "Luis 25", "Noor 25", "Marta 1"]
+  })
+}
+
+test "a replaced name, its initial and a jersey's letters are asked for again" with scenarios {
+  with_game(() => {
+    output = run_command("--ride 7 {the_six}", input: "eli\ne\nmar\nHANNA!\n").stdout
+    expect output.count(" Type just one name or color: Hanna, Jo, Kim, Luis, Marta, Noor.\n") == 3
+    expect output.contains("Wrong. Hanna took 2 turns in the wind, and is too tired to be hurt.")
+  })
+}
+
+test "a new name's initial and its color accuse as usual" with scenarios {
+  line = each("m", "black", "Marta, black")
+  with_game(() => {
+    expect run_command("--ride 7 {the_six}", input: "{line}\n").stdout.contains("Quite right.")
+  })
+}
+
+test "riders left over keep their names, and the closing line has just mine" with scenarios {
+  with_game(() => {
+    output = run_command("--ride 4 --names hANNA,jo", input: "?\nJo\n").stdout
+    expect output.contains("color: Hanna, Jo, Cor, Dot, Eli, Fay.\n")
+    expect output.contains("Quite right. Jo ")
+    expect output.lines().last() == " To set this ride for a friend, use --ride 4 --names Hanna,Jo"
+  })
+}
+
+test "a tour has the new names from its first title to its standings" with scenarios {
+  set_time_limit(120s)
+  with_game(() => {
+    output = toured(["marta", "next", "again", "marta", "next", "luis", "next"], the_six)
+    expect output.lines().filter_map(line => line.strip_prefix(" It was ")).join(" ")
+      == "Marta. You earn 2 points. Marta. You earn 2 points. Noor. You earn 0 points."
+    expect output.count("The candles need a windbreak, and it is Noor's turn.") == 14
+    expect output.contains("Stage 3: Noor cheated. You looked once and accused Luis, for 0 points.")
+    expect output.contains("Total: 4 of 12")
+    expect output.ends_with(" To set this tour for a friend, use --tour --ride 7\n {the_six}\n")
+    expect Rider.all.all(rider => not output.contains(rider.title))
+  })
+}
+
+test "a list that can't be used is a bad option, and the message says why" with scenarios {
+  (list, reason) = each(
+    ("''", "the list is empty"),
+    ("Hanna,,Kim", "a name is missing"),
+    ("J", `"J" isn't two to eight letters long`),
+    ("Alexandra", `"Alexandra" isn't two to eight letters long`),
+    ("R2D2", `"R2D2" has something other than the letters A to Z`),
+    ("Zoë", `"Zoë" has something other than the letters A to Z`),
+    ("Hanna,Jo,Kim,Luis,Marta,Noor,Otto", "more than six names"),
+    ("Jo,JO", `"Jo" is in the list twice`),
+    ("Eli", `"Eli" is still the name of the rider in black`),
+    ("Green", `"green" is the color of another rider's jersey`),
+  )
+
+  mode = each("", "--tour")
+  with_game(() => {
+    played = run_command("{mode} --names {list}")
+    expect played.exit_code == 2 and played.stdout == ""
+    expect played.stderr.contains("--names: ") and played.stderr.contains(reason)
+  })
+}
+
+test "Again can ride a single ride, but not a tour" with scenarios {
+  with_game(() => {
+    expect run_command("--ride 4 --names Jo,Again", input: "again\n").stdout
+      .contains("Quite right.")
+    played = run_command("--tour --ride 4 --names Jo,aGAIN")
+    expect played.exit_code == 2 and played.stdout == "" and played.stderr.contains("second look")
+  })
+}
+
+test "Next, Stop and Replay are riders at the question, and commands at the choice" with scenarios {
+  set_time_limit(120s)
+  with_game(() => {
+    output = toured(["next", "replay", "next", "stop", "stop"], "--names Next,Stop,Replay")
+    expect output.contains("accused Next, ") and output.contains("accused Stop, ")
+    expect output.count(" The replay ") == 120 and output.contains("Stage 3: not ridden")
+    expect Rider.all[..3].all(rider => not output.contains(rider.title))
+  })
+}
+
+test "the help describes --names" with scenarios {
+  with_game(() => {
+    help = run_command("--help").stdout
+    expect help.contains("--names LIST") and help.contains("Hanna,Jo,Kim")
   })
 }

@@ -19,6 +19,9 @@ pub fn Names.of(self, rider: Rider) -> Text { capitalized(@word(rider)) }
 // The name as it's compared with the words of an accusation.
 pub fn Names.word(self, rider: Rider) -> Str { word_among(@given, rider) }
 
+// Just the names that the player gave, as they're printed, with commas between them.
+pub fn Names.list(self) -> Text { @given.map(word => capitalized(word)).join(",") }
+
 fn word_among(given: [Text], rider: Rider) -> Str {
   if Int(rider) < given.size { given[Int(rider)] } else { rider.name }
 }
@@ -34,6 +37,7 @@ pub type Unusable =
   | repeated(Text)
   | still_in_use(Rider)
   | color_of(Rider)
+  | again_in_tour
 
 pub Unusable is Shown {
   fn text(self) -> LogLine {
@@ -46,6 +50,7 @@ pub Unusable is Shown {
       :repeated(name) => "{name} is in the list twice"
       :still_in_use(rider) => "{rider.title} is still the name of the rider in {rider.color}"
       :color_of(rider) => "{rider.color} is the color of another rider's jersey"
+      :again_in_tour => "Again can't ride a tour, where that word asks for a second look"
     }
   }
 }

@@ -243,10 +243,19 @@ pub fn epilogue(name: Str, panels: [Panel], cheat: Rider, names: Names) -> List<
   })
 }
 
-pub fn colophon(seed: u32) -> Sheet {
+pub fn colophon(seed: u32, names: Names) -> Sheet {
   var block = Plate(0)
-  block.add_line("To set this ride for a friend, use --ride {seed}", :paper, :black)
+  add_closing_line(edit block, "To set this ride for a friend, use --ride {seed}", names)
   Sheet { block, beats: 0 }
+}
+
+fn add_closing_line(edit block: Plate, words: Str, names: Names) {
+  list = names.list()
+  if list.is_empty() {
+    block.add_line(words, :paper, :black)
+  } else {
+    block.add_folded(words, "--names {list}", :paper, :black)
+  }
 }
 
 pub fn standings(seed: u32, card: Scorecard, names: Names) -> Sheet {
@@ -260,7 +269,7 @@ pub fn standings(seed: u32, card: Scorecard, names: Names) -> Sheet {
   block.add_line("Total: {card.total()} of {score.perfect}")
   block.add_line(remark(card.total()))
   block.add_line("")
-  block.add_line("To set this tour for a friend, use --tour --ride {seed}", :paper, :black)
+  add_closing_line(edit block, "To set this tour for a friend, use --tour --ride {seed}", names)
   Sheet { block, beats: 0 }
 }
 
