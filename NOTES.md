@@ -2,7 +2,8 @@
 
 ## Open questions
 - Marta and Mark both get a jersey that reads "Mar". Should such a list be refused? I allowed it,
-  since the colors differ, and even without color the caption gives the leader's whole name.
+  since the colors differ, and even without color the caption gives the leader's whole name. It's
+  harder then, as the old leader is level with the new one for a frame, and may still be sweating.
 
 ## What must always hold
 1. Shelter falls downwind of whatever casts it, and never anywhere else.

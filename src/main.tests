@@ -86,9 +86,11 @@ test "a terminal of 80 by 24 shows the title and a frame with their headings" wi
   })
 }
 
+const longest_names = "--names Annelies,Bernhard,Clarisse,Dominika,Emmanuel,Florence"
+
 // These rides have the three revenges.
 test "each sheet fits 80 by 24, and each full one takes the last one's place" with scenarios {
-  command = "--ride {each(0, 7, 2)} --color {each("always", "off")}"
+  command = "--ride {each(0, 7, 2)} --color {each("always", "off")} {each("", longest_names)}"
   with_game(() => {
     lines = run_command(command, input: "?\nada\n").stdout.lines().map(line => without_color(line))
     expect lines.all(line => line.char_count() <= 80)
@@ -765,4 +767,41 @@ test "the help describes --names" with scenarios {
     help = run_command("--help").stdout
     expect help.contains("--names LIST") and help.contains("Hanna,Jo,Kim")
   })
+}
+
+test "a friend who uses the closing line's options sees what I saw" with scenarios {
+  command = "{each("", "--tour")} --ride 4294967295 {each("--names ada,JO", longest_names)}"
+  with_game(() => {
+    mine = run_command(command).stdout
+    options = mine.cut_text("for a friend, use ").1 else panic("there's a closing line")
+    expect run_command(options.replace("\n", "")).stdout == mine
+  })
+}
+
+test "with no color and all the jerseys alike, watching the front finds the cheat" with scenarios {
+  seed = each_ride()
+  friends = ["Marta", "Mark", "Marco", "Maria", "Marlon", "Mary"]
+  with_game(() => {
+    output = run_command("--ride {seed} --names {friends.join(",")}").stdout
+    var workers = List<Text>()
+    for frame in first_viewings(output) {
+      rows = frame.lines()
+      wheels = rows.map(row => column_of(row, "(_)(_)"))
+      sweat = rows.map(row => column_of(row, "°'Mar"))
+
+      // As a turn begins, the last leader is level with the one whom the caption names.
+      is_alone = wheels.count(column => column == wheels.max()) == 1
+      if is_alone and sweat.max() == wheels.max() { workers.push(rows[21]) }
+    }
+
+    [suspect] = friends.filter(name => workers.all(caption => not caption.contains(name)))
+      else panic("there should be just one suspect")
+    expect output.contains("It was {suspect}.")
+  })
+}
+
+// The last column at which this part begins, or -1 if the row doesn't have it.
+fn column_of(row: Str, part: Str) -> Int {
+  pieces = row.split_text(part).list()
+  if pieces.size == 1 { -1 } else { pieces[..pieces.size - 1].join(part).char_count() }
 }
