@@ -58,8 +58,8 @@
 - Escape and then "bella" arrives just as Alt-Left and then "ella" does. If both are riding, the
   line is asked for again.
 - A long name never changes a caption's words or a frame's height, but may use the right margin.
-- If the closing line would be wider than the page, `--names` and the list go on a second line. So do
-  the six names after "Type just one name or color:".
+- If the closing line would be wider than the page, `--names` and the list go on a second line. So
+  do the six names after "Type just one name or color:".
 - "again", "replay", "next" and "stop" are split into words as an accusation is, so "next next",
   "re-play" and "n" don't count.
 - A stage's verdict stays on the screen whenever I'm choosing. So it's printed again after a replay,
