@@ -34,3 +34,50 @@ Each of these follows README.md or NOTES.md, but could catch a player out.
   Ctrl-C, a closed input, a closed output, and the game piped into itself.
 
 I judged the colors by their codes, and didn't see them on a screen.
+
+## 2027-01-07, at 104b435: one small bug, in the pictures only
+
+### Bug
+1. **A rider who has just left the front rubs out part of a landmark on the windward verge.**
+   - Input: `--ride 2`, frame 49, which is on a straight.
+   - Right answer: the whole cow. NOTES.md says that landmarks are whole on a straight, and excepts
+     only the last rider, on the sheltered side.
+   - What it did: Dot, level with the new leader and on the windward side, is printed over all
+     four of the cow's legs.
+
+         (oo)██▀▄█╮          (oo)██▀▄█╮
+          ‾‾ ▌▌ ▐▐            ‾‾ °'Dot●
+         the whole cow       frame 49
+
+   Some rider other than the last cuts into a landmark on a straight in 79 of rides 0 to 99. Mostly
+   it's a cell or two of a barn's roof, as in ride 0 at frame 65. In frame 113 of that ride it's six
+   cells of a haystack. I saw no rider hidden by it, and it doesn't affect the verdict.
+
+### For the owner to decide
+1. **With 16 colors, purple and pink are both magenta.** That's what `TERM=xterm`, `screen` or
+   `linux` gets. In xterm's usual palette, Cor is (205, 0, 205) and Fay is (255, 0, 255), and I'd
+   have called both pink. The letters tell them apart, and the question labels the colors. But
+   `--names Jo,Kim,Marta,Luis,Noor,Mark` puts "Mar" on both, in white on one and black on the other.
+   This bears on the open question in NOTES.md.
+2. **Rules 3 and 4 in NOTES.md promise more than a single ride or stage 1 gives.** In all 500 that I
+   tried, the cheat was the only rider whom the captions put at the front just once. And by the
+   notes' own counts, a second mishap that costs a turn does prove guilt there. The tour's ticket
+   knew of the captions and kept single rides as they were, so I don't count it as a bug. Should
+   the two rules say so?
+
+### What I tried
+I looked where the review above didn't. Its three questions still stand.
+- A frame and a replay frame drawn as images, in full color, 256 and 16 colors, with a renderer of
+  my own. Nine settings of `TERM`, `NO_COLOR` and the like, each with all three of `--color`.
+- The last kilometer and the three revenges, by eye, and their width with the longest names.
+- 160 rides and tours with random lines typed, against a build from before `--names`, and the 80
+  rides against one from before the tour. All printed exactly the same.
+- Every frame of both viewings in tours 1000 to 1499. All six riders and each cry were whole, a barn
+  was in view whenever the replay named one, and the cheat never sweated at the front, even level
+  with the leader. In stages 2 and 3, neither the counts nor the order of the captions told the
+  cheat from the double. One stage's cheat was no clue to the next stage's, or the next tour's.
+- In a terminal: the pace (10 seconds for the title and 60 for the ride), suspending and resuming,
+  the signal for a resize, Ctrl-S, a terminal left non-blocking, Ctrl-D after a word, two minutes
+  spent at the question, and hanging up.
+- Options that are repeated, cut short, joined with "=" or missing their values. A second `--names`
+  or `--ride` replaces the first.
