@@ -698,6 +698,66 @@ test "a new name's initial and its color accuse as usual" with scenarios {
   })
 }
 
+// In ride 4 the cheat is Elias, whose green jersey reads "Eli". So does Eli's black one.
+const two_elis = "--ride 4 --names Jo,Elias"
+const which_eli = `More than one jersey reads "Eli". Type that rider's color.`
+
+// The lines between the first question and its verdict.
+fn answers_to_strays(output: Str) -> List<Text> {
+  rest = output.cut_text("Type a name or a color.\n").1 else panic("there's a question")
+  rest.cut_text(" The verdict").0.lines().map(line => "{line.trim()}")
+}
+
+test "a name that another jersey reads accuses nobody, and I'm asked for a color" with scenarios {
+  with_game(() => {
+    output = run_command(two_elis, input: "Eli\nELI, eli!\ngreen\n").stdout
+    expect answers_to_strays(output) == [which_eli, which_eli]
+    expect output.contains("Quite right. Elias is shocked, and not at all out of breath.")
+  })
+}
+
+test "riders whose jerseys read alike are accused by a longer name or a color" with scenarios {
+  wrong = "Wrong. Eli took 2 turns in the wind, and is too tired to be hurt."
+  (line, ruling) = each(("elias", "Quite right. Elias "), ("black", wrong), ("Eli, black", wrong))
+  with_game(() => {
+    output = run_command(two_elis, input: "{line}\n").stdout
+    expect answers_to_strays(output).is_empty() and output.contains(ruling)
+  })
+}
+
+test "any other stray line is answered as usual, though two jerseys read alike" with scenarios {
+  usual = "Type just one name or color: Sam, Jo, Kim, Luis, Samuel, Fay."
+  with_game(() => {
+    output =
+      run_command("--ride 7 --names Sam,Jo,Kim,Luis,Samuel", input: "s\nsam black\nsam\n").stdout
+    expect answers_to_strays(output)
+      == [usual, usual, `More than one jersey reads "Sam". Type that rider's color.`]
+    expect output.contains("You name nobody, which suits one rider very well.")
+  })
+}
+
+test "in a tour, a name that another jersey reads costs nothing" with scenarios {
+  with_game(() => {
+    output = run_command("--tour {two_elis}", input: "eli\ngreen\nstop\n").stdout
+    expect answers_to_strays(output) == [offer, which_eli, offer]
+    expect output.contains(
+      "Stage 1: Elias cheated. You looked once and accused Elias, for 2 points."
+    )
+
+    // A second look that's been used isn't offered.
+    output_after_look = run_command("--tour {two_elis}", input: "again\neli\ngreen\n").stdout
+    expect output_after_look.contains("Type a name or a color.\n {which_eli}\n The verdict ")
+  })
+}
+
+test "a name that only begins another jersey's letters is taken at once" with scenarios {
+  with_game(() => {
+    output = run_command("--ride 4 --names Joe,Jo", input: "jo\n").stdout
+    expect answers_to_strays(output).is_empty() and output.contains("Quite right. Jo ")
+    expect output.lines().last() == " To set this ride for a friend, use --ride 4 --names Joe,Jo"
+  })
+}
+
 test "riders left over keep their names, and the closing line has just mine" with scenarios {
   with_game(() => {
     output = run_command("--ride 4 --names hANNA,jo", input: "?\nJo\n").stdout
