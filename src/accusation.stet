@@ -32,6 +32,11 @@ fn named_by(words: [Str], names: Names) -> Rider? {
         and every word in words { word == names.word(rider) or word == rider.color })
   }
 
+  // The letters on a rider's jersey never accuse a different rider.
+  claim every wearer: Rider {
+    if words.all(word => word == names.jersey_word(wearer)) { result is none or result == wearer }
+  }
+
   if words.is_empty() { return none }
   Rider.all.first_where(
     rider => words.all(word => word == names.word(rider) or word == rider.color)

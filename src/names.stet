@@ -19,6 +19,12 @@ pub fn Names.of(self, rider: Rider) -> Text { capitalized(@word(rider)) }
 // The name as it's compared with the words of an accusation.
 pub fn Names.word(self, rider: Rider) -> Str { word_among(@given, rider) }
 
+// The letters on the rider's jersey, as they're printed.
+pub fn Names.jersey(self, rider: Rider) -> Text { capitalized(@jersey_word(rider)) }
+
+// Those letters as they're compared with the words of an accusation.
+pub fn Names.jersey_word(self, rider: Rider) -> Str { @word(rider).first_bytes(3) }
+
 // Just the names that the player gave, as they're printed, with commas between them.
 pub fn Names.list(self) -> Text { @given.map(word => capitalized(word)).join(",") }
 

@@ -70,7 +70,7 @@ fn Figure.stamp(
   block.write(left, @y - 1, @pose.back, outline)
   block.write(left, @y, if frame % 2 == 0 { @pose.legs } else { @pose.other_legs }, outline)
   block.write(left, @y + 1, wheels, outline)
-  letters = names.of(@rider).first_bytes(3).pad_end(3)
+  letters = names.jersey(@rider).pad_end(3)
   block.write(left + @pose.back.cut('J').0.char_count(), @y - 1, letters, lettering, jersey)
 
   if @cry is some(cry) {

@@ -85,6 +85,31 @@ test "the question shows each rider in their jersey, above a color that accuses 
   expect accusation.read(lines[5][x - 3..min(x + 6, lines[5].size)], Names()) == rider
 }
 
+// These begin one another, and the riders' own names and colors, so jerseys often read alike.
+type Friend = al | ali | alice | alina | adam | basil | eli | elias | blu | blue | jo | joe | joel
+
+// What a player reads on this rider's back at the question.
+fn letters_seen_on(rider: Rider, names: Names) -> Text {
+  var letters = ""
+  for cell in question(names).block.rows[2] {
+    if cell.ground == rider.jersey { letters.push_char(cell.glyph) }
+  }
+
+  letters
+}
+
+test "typing the letters on a jersey never accuses a different rider" (friends: List<Friend>) {
+  list = Set.of(friends).keys().first_items(6).map(friend => "{friend.name}").join(",")
+  names = Names.parse(list) catch _ { return }
+  for rider in Rider.all {
+    seen = letters_seen_on(rider, names)
+    for line in ["{seen}", seen.lower_ascii(), "{seen.upper_ascii()}, {seen}!"] {
+      accused = accusation.read(line, names)
+      expect accused is none or accused == rider
+    }
+  }
+}
+
 test "the reckoning has only the cheat in vermilion" {
   rows = reckoning(Ride(u32(each(0..4))), Names()).block.rows[2..8]
   expect rows.map(row => row[1].ground == :vermilion) == [false, false, false, false, false, true]
