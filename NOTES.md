@@ -24,6 +24,7 @@
 13. Names never change the ride. The same number gives the same cheating jersey, turns, wind and
     tally, whatever the riders are called.
 14. Without `--names`, a ride or a tour prints exactly what it did before there was such an option.
+15. Typing the letters on a rider's jersey never accuses a different rider.
 
 ## Other rules
 - A ride's number fixes its cheat, its turns, its captions and its tally, from version to version.
@@ -51,9 +52,11 @@
   look for a barn instead.
 - In an accusation, numbers and accents are parts of words, so "Eli 2" is asked for again. So is a
   line that isn't UTF-8. A cursor key ends a word, and an initial with a cursor key isn't alone.
-- A list of names is refused if a word would mean two things at the question: two riders have one
-  name, counting those left over, or a name is another rider's color, or it's Again in a tour. A
-  rider may be called after their own color, or Next, Stop or Replay.
+- A list of names is refused if two riders have one name, counting those left over, or a name is
+  another rider's color, or it's Again in a tour. A rider may be called after their own color, or
+  Next, Stop or Replay.
+- In a tour, the answer to a name that's on another jersey is followed by the offer of a second
+  look, if it's unused, as the answer to any stray line is.
 - A lone initial accuses nobody if another rider's name or color begins with it too.
 - Escape and then "bella" arrives just as Alt-Left and then "ella" does. If both are riding, the
   line is asked for again.

@@ -11,6 +11,12 @@ pub fn read(line: [u8], names: Names) -> Rider? {
   named_by(spaced.words().list(), names) else by_initial(typed.lower_ascii(), names)
 }
 
+// Returns the rider whose name is all that the line has, if another jersey reads that name too.
+pub fn read_shared_name(line: [u8], names: Names) -> Rider? {
+  spaced = try as_words(try line.utf8(), names)
+  shared_name(spaced.words().list(), names)
+}
+
 pub type Command = again | replay | next | stop
 
 // Returns the command that is the line's one word.
@@ -25,11 +31,16 @@ fn as_words(typed: Str, names: Names) -> Text? {
 }
 
 fn named_by(words: [Str], names: Names) -> Rider? {
-  // A rider is accused just when there's a word, and every word is their name or color.
+  // A rider is accused just when there's a word, and every word is their name or color, unless
+  // there's only their name and another jersey reads it.
   claim every rider: Rider {
     (result == rider)
       == (words.size > 0
-        and every word in words { word == names.word(rider) or word == rider.color })
+        and words.all(word => word == names.word(rider) or word == rider.color)
+        and not (words.all(word => word == names.word(rider))
+          and Rider.all.any(
+            other => other != rider and names.jersey_word(other) == names.word(rider)
+          )))
   }
 
   // The letters on a rider's jersey never accuse a different rider.
@@ -37,9 +48,16 @@ fn named_by(words: [Str], names: Names) -> Rider? {
     if words.all(word => word == names.jersey_word(wearer)) { result is none or result == wearer }
   }
 
-  if words.is_empty() { return none }
+  if words.is_empty() or shared_name(words, names) is not none { return none }
   Rider.all.first_where(
     rider => words.all(word => word == names.word(rider) or word == rider.color)
+  )
+}
+
+fn shared_name(words: [Str], names: Names) -> Rider? {
+  if words.is_empty() { return none }
+  Rider.all.first_where(
+    rider => names.is_on_another_jersey(rider) and words.all(word => word == names.word(rider))
   )
 }
 

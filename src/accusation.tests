@@ -152,7 +152,7 @@ test "any key, even Escape itself, keeps two names apart and accuses nobody alon
 }
 
 test "no line can crash the reader" (line: List<u8>) {
-  _ = (read(line, Names()), read_command(line, Names()))
+  _ = (read(line, Names()), read_shared_name(line, Names()), read_command(line, Names()))
 }
 
 test "a command is read whatever the capitals, spaces and punctuation, and accuses nobody" {
@@ -196,9 +196,27 @@ test "an initial accuses nobody if another rider's name or color begins with it"
   expect read("g", Names.parse("Jo,Gus")) == :bas
 }
 
-test "a name that begins or ends another accuses only its own rider" {
-  (line, rider) = each(("mar", Rider.ada), ("marta", Rider.bas), ("ta", Rider.cor))
-  expect read(line, Names.parse("Mar,Marta,Ta")) == rider
+test "a name that begins or ends another accuses its own rider, unless it's on the other's jersey" {
+  names = Names.parse("Mar,Marta,Ta,Mart,Ma")
+  (line, rider) = each(
+    ("mar, yellow", Rider.ada),
+    ("marta", Rider.bas),
+    ("ta", Rider.cor),
+    ("mart", Rider.dot),
+    ("ma", Rider.eli),
+  )
+  expect read(line, names) == rider and read_shared_name(line, names) == none
+  expect read("mar", names) == none
+}
+
+test "a name that's on another jersey is known for one only when the line has nothing else" {
+  names = Names.parse("Jo,Elias,Marta,Mark")
+  alone = each("Eli", " “eli” ", "ELI, eli!", "\u{1b}[AEli")
+  expect read(alone, names) == none and read_shared_name(alone, names) == :eli
+
+  stray = each("", "e", "mar", "Eli, green", "Eli Elias", "Eli 2", "not Eli")
+  expect read(stray, names) == none and read_shared_name(stray, names) == none
+  expect read_shared_name(concat(["Eli ", [0xff]]), names) == none
 }
 
 test "a key before a new name doesn't change who is accused, though they share letters" {
@@ -238,13 +256,15 @@ test "a list is taken just when each rider can be accused, and then by no other'
   }
 
   expect is_usable
-  for friend in Friend.all {
-    expect read(friend.name, names) == Rider.all.first_where(
-      rider => friend.name == words[Int(rider)] or friend.name == rider.color
-    )
+  for word in words + Friend.all.map(friend => "{friend.name}") {
+    owner = Rider.all.first_where(rider => word == words[Int(rider)] or word == rider.color)
+    is_shared = word.size == 3 and words.any(other => other != word and other.starts_with(word))
+    expect (read(word, names), read_shared_name(word, names))
+      == if is_shared { (none, owner) } else { (owner, none) }
   }
 
   for rider in Rider.all {
-    expect read(words[Int(rider)], names) == rider and read(rider.color, names) == rider
+    expect read(rider.color, names) == rider
+    expect read("{words[Int(rider)]}, {rider.color}", names) == rider
   }
 }

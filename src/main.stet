@@ -101,7 +101,9 @@ fn hear_accusation(
 
     line = try input.read_line()
     if accusation.read(line, names) is some(rider) { return rider }
-    if look == :not_offered or accusation.read_command(line, names) != :again {
+    if accusation.read_shared_name(line, names) is some(rider) {
+      press.print([show.which_jersey(names.of(rider), look == :unused)])
+    } else if look == :not_offered or accusation.read_command(line, names) != :again {
       press.print([show.question_again(names, look == :unused)])
     } else if look == :used {
       press.print([show.no_third_look()])

@@ -3,7 +3,7 @@ import ./riders { Rider }
 
 // `given` has the player's names in lower case, for the first so many riders.
 pub type Names { given: List<Text> }
-  // No word could mean two riders.
+  // No rider has another's name or color.
   claim every one: Rider {
     every other: Rider {
       one == other or (@word(one) != @word(other) and @word(one) != other.color)
@@ -24,6 +24,11 @@ pub fn Names.jersey(self, rider: Rider) -> Text { capitalized(@jersey_word(rider
 
 // Those letters as they're compared with the words of an accusation.
 pub fn Names.jersey_word(self, rider: Rider) -> Str { @word(rider).first_bytes(3) }
+
+// Whether someone else's jersey reads this rider's whole name, as Elias's reads Eli's.
+pub fn Names.is_on_another_jersey(self, rider: Rider) -> Bool {
+  Rider.all.any(other => other != rider and @jersey_word(other) == @word(rider))
+}
 
 // Just the names that the player gave, as they're printed, with commas between them.
 pub fn Names.list(self) -> Text { @given.map(word => capitalized(word)).join(",") }

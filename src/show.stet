@@ -135,6 +135,15 @@ pub fn question_again(names: Names, offers_look: Bool = false) -> Sheet {
   Sheet { block, beats: 0 }
 }
 
+pub fn which_jersey(name: Str, offers_look: Bool) -> Sheet {
+  claim result.has_no_vermilion()
+
+  var block = Plate(0)
+  block.add_line("More than one jersey reads \"{name}\". Type that rider's color.")
+  if offers_look { block.add_line(second_look) }
+  Sheet { block, beats: 0 }
+}
+
 pub fn no_third_look() -> Sheet {
   claim result.has_no_vermilion()
 
