@@ -237,6 +237,11 @@ test "a key that could be part of one name, or come before another, accuses nobo
   expect read("\u{1b}Bella", names) == :ada and read("\u{1b}bElla", names) == :bas
 }
 
+// These are Escape and Bjorn's jersey, and Alt-Right and Randy's.
+test "a key doesn't turn a jersey's letters into another rider's name" {
+  expect read("\u{1b}{each("bjo", "fran")}", Names.parse("Jo,Bjorn,Fran,Randy")) == none
+}
+
 // These are few and much alike, so that a list of them often clashes.
 type Friend = ada | eli | eve | mar | marta | green | black | gus | bo | next | zacharia
 
