@@ -85,8 +85,27 @@ test "the question shows each rider in their jersey, above a color that accuses 
   expect accusation.read(lines[5][x - 3..min(x + 6, lines[5].size)], Names()) == rider
 }
 
-// These begin one another, and the riders' own names and colors, so jerseys often read alike.
-type Friend = al | ali | alice | alina | adam | basil | eli | elias | blu | blue | jo | joe | joel
+// These begin one another, and the riders' own names and colors, so jerseys often read alike. Some
+// are also a key's last letter and then another's first letters.
+type Friend =
+  | al
+  | ali
+  | alice
+  | alina
+  | adam
+  | basil
+  | eli
+  | elias
+  | blu
+  | blue
+  | jo
+  | joe
+  | joel
+  | bjorn
+  | baldo
+  | fali
+  | oali
+  | luella
 
 // What a player reads on this rider's back at the question.
 fn letters_seen_on(rider: Rider, names: Names) -> Text {
@@ -104,8 +123,10 @@ test "typing the letters on a jersey never accuses a different rider" (friends: 
   for rider in Rider.all {
     seen = letters_seen_on(rider, names)
     for line in ["{seen}", seen.lower_ascii(), "{seen.upper_ascii()}, {seen}!"] {
-      accused = accusation.read(line, names)
-      expect accused is none or accused == rider
+      for key in ["", "\u{1b}", "\u{1b}b", "\u{1b}f", "\u{1b}[A", "\u{1b}OH"] {
+        accused = accusation.read(key + line, names)
+        expect accused is none or accused == rider
+      }
     }
   }
 }
