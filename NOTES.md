@@ -59,7 +59,8 @@
   look, if it's unused, as the answer to any stray line is.
 - A lone initial accuses nobody if another rider's name or color begins with it too.
 - Escape and then "bella" arrives just as Alt-Left and then "ella" does. If both are riding, the
-  line is asked for again.
+  line is asked for again. So it is if either reading is the letters on a jersey, as with Escape and
+  "bjo" when Bjorn and Jo are riding.
 - A long name never changes a caption's words or a frame's height, but may use the right margin.
 - If the closing line would be wider than the page, `--names` and the list go on a second line. So
   do the six names after "Type just one name or color:".

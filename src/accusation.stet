@@ -86,7 +86,7 @@ fn without_keys(text: Str, names: Names) -> Text? {
 const letters = ascii_set_where(c => c is 'A'..='Z' | 'a'..='z')
 
 // Where the player's own typing starts, after an escape. Escape and then a name can look like a
-// key's code: "bella" is also Alt-Left and "ella". Returns none if each reading names a rider.
+// key's code: "bella" is also Alt-Left and "ella". Returns none if each reading could mean a rider.
 fn typing_start(piece: Str, names: Names) -> Int? {
   size = key_code_size(piece)
   word = piece[..piece.bytes.skip(0, letters)]
@@ -112,7 +112,11 @@ fn key_code_size(piece: Str) -> Int {
 fn means_rider(word: Str, names: Names) -> Bool {
   lower = word.lower_ascii()
   (word[1..] == lower[1..] or word == word.upper_ascii())
-    and Rider.all.any(rider => lower == names.word(rider) or lower == rider.color)
+    and Rider.all.any(
+      rider => lower == names.word(rider)
+        or lower == rider.color
+        or lower == names.jersey_word(rider)
+    )
 }
 
 // Returns the text with a space in place of all that isn't part of a word.
