@@ -829,6 +829,26 @@ test "the help describes --names" with scenarios {
   })
 }
 
+const long_list = "Annelies,Bernardo,Caroline,Dominika,Emmanuel,Federico"
+
+test "a closing line that doesn't fit has all its options on the second line" with scenarios {
+  (options, kind) =
+    each(("--ride 7 {the_six}", "ride"), ("--tour --ride 7 --names {long_list}", "tour"))
+  with_game(() => {
+    expect run_command(options).stdout.lines().last_items(2)
+      == [" To set this {kind} for a friend, use", " {options}"]
+  })
+}
+
+test "options that don't fit a line break after --names, and half are refused" with scenarios {
+  half = "--tour --ride 999999 --names"
+  with_game(() => {
+    expect run_command("{half} {long_list}").stdout.lines().last_items(2)
+      == [" To set this tour for a friend, use {half}", " {long_list}"]
+    expect run_command(half).exit_code == 2
+  })
+}
+
 test "a friend who uses the closing line's options sees what I saw" with scenarios {
   command = "{each("", "--tour")} --ride 4294967295 {each("--names ada,JO", longest_names)}"
   with_game(() => {
