@@ -849,6 +849,43 @@ test "options that don't fit a line break after --names, and half are refused" w
   })
 }
 
+// A list of names that's this long, counting its commas.
+fn list_of_size(size: Int) -> Text {
+  count = (size + 1).ceil_div(9)
+  letters = size - (count - 1)
+  friends = long_list.split(',').list()
+  List.filled_by(count, at => "{friends[at][..(letters + at) / count]}").join(",")
+}
+
+// What a friend gets from these words, leaving out any up to "use". It's none if they're refused.
+fn options_from(words: Str) -> Options? {
+  typed = words.cut_text("for a friend, use").1 else words
+  cli.parse<Options>("skipped", typed.words().list()) catch _ { none }
+}
+
+// This tries every length of number with every length of list.
+test "the closing message sets my game, and no line of it does so without my names" {
+  (is_tour, seed) = (each(false, true), u32(10.pow(each(0..=9))))
+  for size in 2..=long_list.size {
+    list = list_of_size(size)
+    expect list.size == size
+
+    names = Names.parse(list)
+    sheet = if is_tour {
+      show.standings(seed, Scorecard(), names)
+    } else {
+      show.colophon(seed, names)
+    }
+
+    message = sheet.block.print(:plain).cut_text("To set this").1 else panic("it's there")
+    mine = Options { ride: seed, tour: is_tour, frame_time: none, names: list }
+    expect options_from(message) == mine
+    for line in message.lines() {
+      if options_from(line) is some(theirs) and theirs.ride == seed { expect theirs == mine }
+    }
+  }
+}
+
 test "a friend who uses the closing line's options sees what I saw" with scenarios {
   command = "{each("", "--tour")} --ride 4294967295 {each("--names ada,JO", longest_names)}"
   with_game(() => {
