@@ -25,6 +25,7 @@
     tally, whatever the riders are called.
 14. Without `--names`, a ride or a tour prints exactly what it did before there was such an option.
 15. Typing the letters on a rider's jersey never accuses a different rider.
+16. No single line of the closing message, used as it stands, sets my ride or tour without my names.
 
 ## Other rules
 - A ride's number fixes its cheat, its turns, its captions and its tally, from version to version.
@@ -62,8 +63,10 @@
   line is asked for again. So it is if either reading is the letters on a jersey, as with Escape and
   "bjo" when Bjorn and Jo are riding.
 - A long name never changes a caption's words or a frame's height, but may use the right margin.
-- If the closing line would be wider than the page, `--names` and the list go on a second line. So
-  do the six names after "Type just one name or color:".
+- If the closing line would be wider than the page, its first line ends at "use", and all the
+  options go on a second. If they're too wide even for that, the first ends at `--names`, and the
+  second has just the list.
+- The six names after "Type just one name or color:" go on a second line if they don't fit.
 - "again", "replay", "next" and "stop" are split into words as an accusation is, so "next next",
   "re-play" and "n" don't count.
 - A stage's verdict stays on the screen whenever I'm choosing. So it's printed again after a replay,

@@ -776,7 +776,7 @@ test "a tour has the new names from its first title to its standings" with scena
     expect output.count("The candles need a windbreak, and it is Noor's turn.") == 14
     expect output.contains("Stage 3: Noor cheated. You looked once and accused Luis, for 0 points.")
     expect output.contains("Total: 4 of 12")
-    expect output.ends_with(" To set this tour for a friend, use --tour --ride 7\n {the_six}\n")
+    expect output.ends_with(" To set this tour for a friend, use\n --tour --ride 7 {the_six}\n")
     expect Rider.all.all(rider => not output.contains(rider.title))
   })
 }
@@ -886,11 +886,20 @@ test "the closing message sets my game, and no line of it does so without my nam
   }
 }
 
+test "the closing line changes its shape only when it would pass the right edge" {
+  (size, after_use, after_names) =
+    each((15, " ", " "), (16, "\n ", " "), (50, "\n ", " "), (51, " ", "\n "))
+  list = list_of_size(size)
+  standings = show.standings(999_999, Scorecard(), Names.parse(list)).block.print(:plain)
+  expect standings.cut_text("for a friend, use").1
+    == "{after_use}--tour --ride 999999 --names{after_names}{list}\n"
+}
+
 test "a friend who uses the closing line's options sees what I saw" with scenarios {
   command = "{each("", "--tour")} --ride 4294967295 {each("--names ada,JO", longest_names)}"
   with_game(() => {
     mine = run_command(command).stdout
-    options = mine.cut_text("for a friend, use ").1 else panic("there's a closing line")
+    options = mine.cut_text("for a friend, use").1 else panic("there's a closing line")
     expect run_command(options.replace("\n", "")).stdout == mine
   })
 }

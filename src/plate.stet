@@ -61,6 +61,8 @@ pub fn Plate.write(edit self, x: Int, y: Int, text: Str, ink: Ink, ground: Ink =
   for offset, glyph in text.char_list() { @put(x + offset, y, Cell(glyph, ink, ground)) }
 }
 
+pub fn fits_line(text: Str) -> Bool { text.char_count() <= line_width }
+
 // Adds a line of words at the bottom, after a margin of one column. With a long name in it, the
 // line may reach the right edge.
 pub fn Plate.add_line(edit self, text: Str, ink: Ink = :black, ground: Ink = :paper) {
@@ -69,7 +71,7 @@ pub fn Plate.add_line(edit self, text: Str, ink: Ink = :black, ground: Ink = :pa
     if other != ink and other != ground and (old self).lacks(other) { @lacks(other) }
   }
 
-  if text.char_count() > line_width { panic("a caption is too long for the page") }
+  if not fits_line(text) { panic("a caption is too long for the page") }
   @rows.push([Cell(' ', ink, ground); width])
   @write(1, @rows.size - 1, text, ink, ground)
 }
@@ -77,7 +79,7 @@ pub fn Plate.add_line(edit self, text: Str, ink: Ink = :black, ground: Ink = :pa
 // Adds both parts as one line if they fit, and otherwise as two.
 pub fn Plate.add_folded(edit self, start: Str, end: Str, ink: Ink = :black, ground: Ink = :paper) {
   whole = "{start} {end}"
-  if whole.char_count() <= line_width {
+  if fits_line(whole) {
     @add_line(whole, ink, ground)
   } else {
     @add_line(start, ink, ground)

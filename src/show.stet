@@ -254,16 +254,19 @@ pub fn epilogue(name: Str, panels: [Panel], cheat: Rider, names: Names) -> List<
 
 pub fn colophon(seed: u32, names: Names) -> Sheet {
   var block = Plate(0)
-  add_closing_line(edit block, "To set this ride for a friend, use --ride {seed}", names)
+  add_closing_line(edit block, "ride", "--ride {seed}", names)
   Sheet { block, beats: 0 }
 }
 
-fn add_closing_line(edit block: Plate, words: Str, names: Names) {
+// It never breaks just before --names, where the first line would look complete.
+fn add_closing_line(edit block: Plate, game: Str, options: Str, names: Names) {
+  words = "To set this {game} for a friend, use"
   list = names.list()
-  if list.is_empty() {
-    block.add_line(words, :paper, :black)
+  all_options = if list.is_empty() { options } else { "{options} --names {list}" }
+  if plate.fits_line(all_options) {
+    block.add_folded(words, all_options, :paper, :black)
   } else {
-    block.add_folded(words, "--names {list}", :paper, :black)
+    block.add_folded("{words} {options} --names", list, :paper, :black)
   }
 }
 
@@ -278,7 +281,7 @@ pub fn standings(seed: u32, card: Scorecard, names: Names) -> Sheet {
   block.add_line("Total: {card.total()} of {score.perfect}")
   block.add_line(remark(card.total()))
   block.add_line("")
-  add_closing_line(edit block, "To set this tour for a friend, use --tour --ride {seed}", names)
+  add_closing_line(edit block, "tour", "--tour --ride {seed}", names)
   Sheet { block, beats: 0 }
 }
 

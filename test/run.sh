@@ -59,8 +59,9 @@ printf ' %s\n' Tour 'The ride' 'One kilometer' 'The ride' 'One kilometer' 'The v
 # The longest names change nothing in it but the names and the closing line.
 names=Adaxxxxx,Basxxxxx,Corxxxxx,Dotxxxxx,Elixxxxx,Fayxxxxx
 sed 's/ada/yellow/' answers | "$PROGRAM" --tour --ride 4294967295 --names "$names" > named
-test "$(tail -n 1 named)" = " --names $names"
-sed '$d; s/xxxxx//g' named | diff - tour
+test "$(tail -n 1 named)" = " $names"
+{ sed '$d' tour; echo "$(tail -n 1 tour) --names"; } > expected
+sed '$d; s/xxxxx//g' named | diff - expected
 
 # A very long line at the choice is forgotten.
 { echo "$cheat"; yes next | head -n 4000000 | tr '\n' ' '; echo; echo stop; } \
