@@ -1,24 +1,23 @@
 # Notes
 
 ## Open questions
-- Marta and Mark both get a jersey that reads "Mar". Should such a list be refused? I allowed it,
-  since the colors differ, and even without color the caption gives the leader's whole name. It's
-  harder then, as the old leader is level with the new one for a frame, and may still be sweating.
+None.
 
 ## What must always hold
 1. Shelter falls downwind of whatever casts it, and never anywhere else.
 2. The cheat really takes the least wind, measured by the same shelter that I see on the page.
 3. I can catch the cheat by watching: every honest rider is plainly seen in the wind at the front,
-   and the cheat never is. A mishap never proves guilt.
-4. Nothing else gives the cheat away before I've made my accusation.
+   and the cheat never is. In a single ride or stage 1, I can also find the cheat by counting turns
+   and missed turns from the captions. Apart from that count, a mishap never proves guilt.
+4. Nothing but that watching and that count gives the cheat away before I've made my accusation.
 5. When the road bends, the line forms again along the new wind, with all six on the road.
 6. The replay is the very same ride, with the culprit in vermilion and every dodge captioned.
 7. I'm told that I'm right if, and only if, I named the cheat.
 8. I'm never judged on a line that has anything in its words but one rider's name, color or lone
    initial.
 9. In a terminal of 80 by 24, all of a sheet is on the screen while it's being shown.
-10. All of the above holds of every stage of a tour, and nothing gives a stage's cheat away before
-    its own accusation.
+10. All of the above holds of every stage of a tour, and nothing else gives a stage's cheat away
+    before its own accusation.
 11. In stages 2 and 3, counting captions never singles out the cheat.
 12. Each stage is judged once, and my total is exactly what my accusations and second looks earned.
 13. Names never change the ride. The same number gives the same cheating jersey, turns, wind and
@@ -30,8 +29,8 @@
 ## Other rules
 - A ride's number fixes its cheat, its turns, its captions and its tally, from version to version.
 - The title, the frames of both viewings and the panels of the finish are all 23 rows.
-- Landmarks are whole on a straight, though the last rider can pass in front of a tall one on the
-  sheltered side. In a bend they swing out of the picture with the road.
+- Landmarks are whole on a straight, though riders, their cries and what they drop may cover one on
+  either verge. In a bend they swing out of the picture with the road.
 - "Ever facing the wind" in SPEC.md means at the front. The cheat may catch a little while drifting
   back or in a bend.
 - Each rider's turn comes three times. In a single ride or stage 1, the cheat dodges two with a
