@@ -27,6 +27,12 @@ grep -q 'Quite right' long
 { yes "$cheat" | head -n 5000000 | tr '\n' ' '; echo not; } | "$PROGRAM" --ride 4294967295 > long
 grep -q 'You name nobody' long
 
+# So is one that only repeats a name that's on two jerseys.
+{ yes Eli | head -n 5000000 | tr '\n' ' '; echo; echo green; } \
+  | "$PROGRAM" --ride 4 --names Jo,Elias > long
+grep -q 'More than one jersey reads "Eli"' long
+grep -q 'Quite right' long
+
 code=0
 "$PROGRAM" --ride 4294967296 2> err || code=$?
 test "$code" = 2
