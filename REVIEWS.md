@@ -84,7 +84,7 @@ I looked where the review above didn't. Its three questions still stand.
 
 ## 2027-01-07: the owner's answers
 Every question above is settled, and NOTES.md and README.md have the rules.
-- A jersey that shows another rider's name, and the closing line's break, were faults, and are fixed.
+- A jersey that shows another rider's name, and the closing line's break, were faults, now fixed.
 - The rider in front of the cow isn't a bug. The note was too strict.
 - Lines typed early, the 16 colors, counting from the captions and two jerseys that read "Mar" all
   stay as they are.
