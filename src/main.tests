@@ -3,7 +3,7 @@ import tasks
 import extra/tui
 import server/scenarios { HostProcess, run_command, start_command }
 import ./excuses { Excuse }
-import ./spectator { Page }
+import ./spectator { Page, without_color }
 
 const second_asking = "Type just one name or color: Ada, Bas, Cor, Dot, Eli, Fay."
 
@@ -29,6 +29,15 @@ test "a terminal gets color unless it's turned off" with scenarios {
     _ = tasks.sleep(1s)
     expect game.terminal_output().contains("Who skipped their turn?")
     expect game.terminal_output().contains("\u{1b}[") == has_color
+  })
+}
+
+test "a terminal gets 16 colors or 256, as its TERM says" with scenarios {
+  (term, code) = each(("xterm", "[97;40m"), ("xterm-256color", "[1;38;5;230;48;5;234m"))
+  with_game(() => {
+    game = start_command("TERM={term} --ride 7", has_terminal: true)
+    _ = tasks.sleep(1s)
+    expect game.terminal_output().starts_with("\u{1b}{code} Ride 7")
   })
 }
 
@@ -58,6 +67,30 @@ test "on a terminal, the title stays for ten seconds and the ride takes a minute
       and not game.terminal_output().contains("frame 120 ")
     _ = tasks.sleep(1s)
     expect game.terminal_output().contains("frame 120 of 120")
+  })
+}
+
+// Returns the time at which the text is printed, to within a twentieth of a second.
+fn wait_for(game: HostProcess, text: Str) -> Moment {
+  while not game.terminal_output().contains(text) {
+    expect game.exit_code() is none
+    _ = tasks.sleep(50ms)
+  }
+
+  Clock.now()
+}
+
+test "on a terminal, the verdict stays for five seconds and the tally for six" with scenarios {
+  with_game(() => {
+    game = start_command("--ride 7", has_terminal: true)
+    _ = tasks.sleep(5m)
+    game.type_text("eli\n")
+    verdict = wait_for(game, " The verdict")
+    expect 4.9s < wait_for(game, " The replay ") - verdict < 5.1s
+
+    _ = tasks.sleep(59s)
+    tally = wait_for(game, " Frames spent in the wind")
+    expect 5.9s < wait_for(game, " The last kilometer") - tally < 6.1s
   })
 }
 
@@ -123,11 +156,6 @@ const short_sheets: List<Text> = [
   " One kilometer", " Type just", " The verdict", " Frames spent", " To set this ride",
 ]
 
-fn without_color(line: Str) -> Text {
-  runs = line.split_text("\u{1b}[").list()
-  runs[0] + runs[1..].map(run => run.cut('m').1 else panic("a code ends with m")).join("")
-}
-
 test "a ride's number brings it back" with scenarios {
   with_game(() => {
     first = run_command("").stdout
@@ -181,6 +209,14 @@ test "a name, a color, both or an initial is taken at the first asking" with sce
   with_game(() => {
     output = run_command("--ride {seed}", input: "{line}\n").stdout
     expect output.contains("Quite right.") and not output.contains(second_asking)
+  })
+}
+
+test "an initial after a cursor key is asked for again" with scenarios {
+  with_game(() => {
+    output = run_command("--ride 7", input: "\u{1b}[Ae\ne\n").stdout
+    expect answers_to_strays(output) == [second_asking]
+    expect output.contains("Quite right. Eli is shocked, and not at all out of breath.")
   })
 }
 
@@ -405,6 +441,18 @@ test "the revenge is taken on the cheat, and the last line has the ride's number
   })
 }
 
+test "the last kilometer is told in three acts, of 8, 10 and 12 panels" with scenarios {
+  with_game(() => {
+    told = spectator.pages(printed(7), "The last kilometer").map(page => page.words())
+    expect told.size == 30
+    expect told[..8].all(
+      words => words.0 == "The other five have had a word. Eli is shown to the front."
+    )
+    expect told[8..18].all(words => words.1 == "Sadly, Eli's old trouble turns out to be catching.")
+    expect told[18..].all(words => words.1 == "Eli is sixth.")
+  })
+}
+
 // The next tests are of a tour.
 const choice = "Type replay, next or stop."
 
@@ -469,6 +517,43 @@ test "a tour that's stopped after stage 3 has no finish" with scenarios {
   with_game(() => {
     output = toured(["eli", "next", cheat_of(:second), "next", cheat_of(:third), last])
     expect output.contains("Total: 12 of 12") and not output.contains("The last kilometer")
+  })
+}
+
+// Players pass these numbers on to each other.
+test "tour 7 keeps the dodges and the tallies of its later stages" with scenarios {
+  set_time_limit(120s)
+  with_game(() => {
+    output = toured(["eli", "next", "eli", "replay", "next", "fay", "replay", "stop"])
+
+    // A verdict is printed again after its replay.
+    starts = output.lines().filter_map(line => line.trim().strip_prefix("It begins at frame "))
+    expect starts[3..].join(" ") == "9. 57. 85. 9. 57. 85. 17. 65. 121. 17. 65. 121."
+    expect output.contains(
+      " Dodge 3: Eli tightens a shoe. It is a slip-on.\n          It begins at frame 85.\n"
+    )
+    expect spectator.tallies(output) == [
+      "Dot 36, Ada 34, Fay 32, Cor 26, Bas 21, Eli 3",
+      "Cor 38, Eli 38, Ada 32, Bas 30, Dot 24, Fay 4",
+    ]
+    expect output.contains(
+      " Total: 12 of 12\n Nothing gets past you. You will not be invited back.\n"
+    )
+  })
+}
+
+test "the remark under the total changes after 0 points and after 5" with scenarios {
+  set_time_limit(120s)
+  (answers, total, remark) = each(
+    ("ada stop", 0, "The cheats hope that you are free again next year."),
+    ("again eli next eli stop", 5, "You noticed something, which is more than the officials did."),
+    ("eli next eli stop", 6, "The cheats regard you as an inconvenience."),
+    ("again eli next eli next fay stop", 11, "The cheats regard you as an inconvenience."),
+  )
+
+  with_game(() => {
+    output = toured(answers.words().map(word => "{word}"))
+    expect output.contains(" Total: {total} of 12\n {remark}\n")
   })
 }
 
@@ -747,6 +832,27 @@ test "in a tour, a name that another jersey reads costs nothing" with scenarios 
     // A second look that's been used isn't offered.
     output_after_look = run_command("--tour {two_elis}", input: "again\neli\ngreen\n").stdout
     expect output_after_look.contains("Type a name or a color.\n {which_eli}\n The verdict ")
+  })
+}
+
+test "after the verdict, a name that another jersey reads is just a stray line" with scenarios {
+  with_game(() => {
+    output = run_command("--tour {two_elis}", input: "green\neli\nstop\n").stdout
+    expect output.contains("\n\n {choice}\n {choice}\n The standings\n")
+    expect not output.contains("jersey") and output.contains("Total: 2 of 12")
+  })
+}
+
+test "after a third look is refused, a name that another jersey reads gets no offer"
+    with scenarios {
+  with_game(() => {
+    output = run_command("--tour {two_elis}", input: "again\nagain\neli\ngreen\n").stdout
+    expect output.contains(
+      "Type a name or a color.\n You've had your second look.\n {which_eli}\n The verdict "
+    )
+    expect output.contains(
+      "Stage 1: Elias cheated. You looked twice and accused Elias, for 1 point."
+    )
   })
 }
 

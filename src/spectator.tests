@@ -103,3 +103,16 @@ pub fn suspects(viewing: [Page]) -> List<Rider> {
   workers = viewing.flat_map(page => page.sweating_in_front())
   Rider.all.filter(rider => not workers.has(rider))
 }
+
+pub fn without_color(line: Str) -> Text {
+  runs = line.split_text("\u{1b}[").list()
+  runs[0] + runs[1..].map(run => run.cut('m').1 else panic("a code ends with m")).join("")
+}
+
+// The figures of each tally, from its top bar down, as in "Bas 44, Cor 34, …".
+pub fn tallies(output: Str) -> List<Text> {
+  output.split_text("Frames spent in the wind").list()[1..].map(rest => {
+    bars = rest.lines()[2..8].map(line => without_color(line).replace("▇", "").replace("░", ""))
+    bars.map(bar => bar.words().list().join(" ")).join(", ")
+  })
+}
