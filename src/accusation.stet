@@ -1,5 +1,6 @@
 // Reads the player's accusation, and judges it. A tour's commands are read in the same way.
 import unicode
+import ./keyboard
 import ./names { Names }
 import ./riders { Rider }
 
@@ -27,7 +28,8 @@ pub fn read_command(line: [u8], names: Names) -> Command? {
 
 // Returns the words in lower case, with only spaces around them.
 fn as_words(typed: Str, names: Names) -> Text? {
-  without_keys(typed, names).map(text => only_words(text.lower_ascii()))
+  text = try keyboard.without_keys(typed, word => means_rider(word, names))
+  only_words(text.lower_ascii())
 }
 
 fn named_by(words: [Str], names: Names) -> Rider? {
@@ -70,53 +72,11 @@ fn by_initial(text: Str, names: Names) -> Rider? {
   if meant is [rider] and bare == names.word(rider)[..1] { rider } else { none }
 }
 
-// Returns the text with a space in place of each cursor key. A key arrives as an escape and a code,
-// whose last letter would run into the next word.
-fn without_keys(text: Str, names: Names) -> Text? {
-  pieces = text.split('\u{1b}').list()
-  var rest: Text = pieces[0]
-  for piece in pieces[1..] {
-    start = try typing_start(piece, names)
-    rest.add(" {piece[start..]}")
-  }
-
-  rest
-}
-
-const letters = ascii_set_where(c => c is 'A'..='Z' | 'a'..='z')
-
-// Where the player's own typing starts, after an escape. Escape and then a name can look like a
-// key's code: "bella" is also Alt-Left and "ella". Returns none if each reading could mean a rider.
-fn typing_start(piece: Str, names: Names) -> Int? {
-  size = key_code_size(piece)
-  word = piece[..piece.bytes.skip(0, letters)]
-  if not (0 < size < word.size and means_rider(word, names)) { return size }
-  if means_rider(word[size..], names) { none } else { 0 }
-}
-
-const key_parameters = ascii_set("[;0123456789")
-
-// How many of the bytes that follow an escape could have been sent by the same key.
-fn key_code_size(piece: Str) -> Int {
-  match piece.bytes {
-    ['[' | 'O', ..] => {
-      end = piece.bytes.skip(1, key_parameters)
-      if piece.get(end) is some('A'..='Z') { end + 1 } else { end }
-    }
-    ['b' | 'f', ..] => 1  // Alt with an arrow sends one of these letters.
-    else => 0
-  }
-}
-
-// A capital in the middle, as in "bElla", shows where a key's code ended.
+// Whether a player could mean a rider by this word: it's a name, a color or a jersey's letters.
 fn means_rider(word: Str, names: Names) -> Bool {
-  lower = word.lower_ascii()
-  (word[1..] == lower[1..] or word == word.upper_ascii())
-    and Rider.all.any(
-      rider => lower == names.word(rider)
-        or lower == rider.color
-        or lower == names.jersey_word(rider)
-    )
+  Rider.all.any(
+    rider => word == names.word(rider) or word == rider.color or word == names.jersey_word(rider)
+  )
 }
 
 // Returns the text with a space in place of all that isn't part of a word.
