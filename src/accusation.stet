@@ -1,42 +1,40 @@
-// Reads the player's accusation, and judges it. A tour's commands are read in the same way.
+// Reads what the player types, at the question or at a tour's choice, and judges an accusation.
 import unicode
 import ./keyboard
 import ./names { Names }
 import ./riders { Rider }
 
-// Returns the rider whom the line accuses, by their name, their jersey color or a lone initial.
-pub fn read(line: [u8], names: Names) -> Rider? {
+// What a line means at the question.
+pub type Answer =
+  | accuses(Rider)      // by their name, their jersey color or a lone initial
+  | shared_name(Rider)  // It has only this rider's name, which another jersey reads too.
+  | again               // It asks for a second look.
+  | stray
+
+pub fn read(line: [u8], names: Names) -> Answer {
   // Bytes that can't be decoded might be a word.
-  typed = try line.utf8()
-  spaced = try as_words(typed, names)
-  named_by(spaced.words().list(), names) else by_initial(typed.lower_ascii(), names)
+  typed = line.utf8() else return :stray
+  spaced = as_words(typed, names) else return :stray
+  words = spaced.words().list()
+
+  // No name is as short as an initial.
+  if words is [word] and word.size == 1 { by_initial(typed, names) } else { by_words(words, names) }
 }
 
-// Returns the rider whose name is all that the line has, if another jersey reads that name too.
-pub fn read_shared_name(line: [u8], names: Names) -> Rider? {
+// What a line can ask for after a stage's verdict.
+pub type Choice = replay | next | stop
+
+// Returns the choice that is the line's one word, even if a rider has that name.
+pub fn read_choice(line: [u8], names: Names) -> Choice? {
   spaced = try as_words(try line.utf8(), names)
-  shared_name(spaced.words().list(), names)
+  Choice.from_name(spaced.trim())
 }
 
-pub type Command = again | replay | next | stop
-
-// Returns the command that is the line's one word.
-pub fn read_command(line: [u8], names: Names) -> Command? {
-  spaced = try as_words(try line.utf8(), names)
-  Command.from_name(spaced.trim())
-}
-
-// Returns the words in lower case, with only spaces around them.
-fn as_words(typed: Str, names: Names) -> Text? {
-  text = try keyboard.without_keys(typed, word => means_rider(word, names))
-  only_words(text.lower_ascii())
-}
-
-fn named_by(words: [Str], names: Names) -> Rider? {
+fn by_words(words: [Str], names: Names) -> Answer {
   // A rider is accused just when there's a word, and every word is their name or color, unless
   // there's only their name and another jersey reads it.
   claim every rider: Rider {
-    (result == rider)
+    (result == :accuses(rider))
       == (words.size > 0
         and words.all(word => word == names.word(rider) or word == rider.color)
         and not (words.all(word => word == names.word(rider))
@@ -47,29 +45,43 @@ fn named_by(words: [Str], names: Names) -> Rider? {
 
   // The letters on a rider's jersey never accuse a different rider.
   claim every wearer: Rider {
-    if words.all(word => word == names.jersey_word(wearer)) { result is none or result == wearer }
+    if words.all(word => word == names.jersey_word(wearer)) and result is :accuses(accused) {
+      accused == wearer
+    }
   }
 
-  if words.is_empty() or shared_name(words, names) is not none { return none }
-  Rider.all.first_where(
+  if words.is_empty() { return :stray }
+  named = Rider.all.first_where(
     rider => words.all(word => word == names.word(rider) or word == rider.color)
   )
+
+  match named {
+    some(rider) if is_shared_name(words, rider, names) => :shared_name(rider)
+    some(rider) => :accuses(rider)
+    none if words is ["again"] => :again
+    none => :stray
+  }
 }
 
-fn shared_name(words: [Str], names: Names) -> Rider? {
-  if words.is_empty() { return none }
-  Rider.all.first_where(
-    rider => names.is_on_another_jersey(rider) and words.all(word => word == names.word(rider))
-  )
+fn is_shared_name(words: [Str], rider: Rider, names: Names) -> Bool {
+  names.is_on_another_jersey(rider) and words.all(word => word == names.word(rider))
 }
 
-fn by_initial(text: Str, names: Names) -> Rider? {
-  // This keeps control characters, or the up arrow's ESC [ A would be Ada's initial.
-  bare = unicode.trim_where(text, c => c.is_space() or unicode.is_punctuation_or_symbol(c))
+fn by_initial(typed: Str, names: Names) -> Answer {
+  // This keeps control characters, so an initial with a cursor key isn't alone.
+  bare = unicode
+    .trim_where(typed, c => c.is_space() or unicode.is_punctuation_or_symbol(c))
+    .lower_ascii()
 
   // It has to fit just one rider, so "b" won't do when it could be Bas, blue or black.
   meant = Rider.all.filter(rider => bare == names.word(rider)[..1] or bare == rider.color[..1])
-  if meant is [rider] and bare == names.word(rider)[..1] { rider } else { none }
+  if meant is [rider] and bare == names.word(rider)[..1] { :accuses(rider) } else { :stray }
+}
+
+// Returns the words in lower case, with only spaces around them.
+fn as_words(typed: Str, names: Names) -> Text? {
+  text = try keyboard.without_keys(typed, word => means_rider(word, names))
+  only_words(text.lower_ascii())
 }
 
 // Whether a player could mean a rider by this word: it's a name, a color or a jersey's letters.

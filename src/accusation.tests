@@ -8,7 +8,7 @@ test "a rider is accused by name or color, whatever the capitals and punctuation
     "{rider.title}! {rider.title}!",
   )
 
-  expect read(line, Names()) == rider
+  expect read(line, Names()) == :accuses(rider)
 }
 
 test "a sentence accuses nobody, however friendly" {
@@ -19,37 +19,37 @@ test "a sentence accuses nobody, however friendly" {
     "{rider.title}’s the cheat",
   )
 
-  expect read(line, Names()) == none
+  expect read(line, Names()) == :stray
 }
 
 test "a line that names nobody, or two riders, accuses nobody" {
   expect read(each("", " ", "z", "a cheat", "adam", "ada or bas", "ada in green", "a b"), Names())
-    == none
-  expect read([0xff, 0xfe], Names()) == none
+    == :stray
+  expect read([0xff, 0xfe], Names()) == :stray
 }
 
 test "any punctuation ends a name, and a letter with an accent doesn't" {
-  expect read(each("Ada’", "“Ada”", "¡Ada!", "Ada\u{a0}", "“A”"), Names()) == :ada
+  expect read(each("Ada’", "“Ada”", "¡Ada!", "Ada\u{a0}", "“A”"), Names()) == :accuses(:ada)
   expect read(each("Ada… or Bas", "Ada’s too tired, and so is Bas", "ada—bas", "Adaé"), Names())
-    == none
+    == :stray
 }
 
 // A player who tries to scroll back with the keyboard types these.
 test "a cursor key isn't an initial" {
   key = each("\u{1b}[A", "\u{1b}[B", "\u{1b}[C", "\u{1b}[D", "\u{1b}[F", "\u{1b}[1;2A", "\u{1b}b")
-  expect read(key, Names()) == none
-  expect read("{key} eli", Names()) == :eli
+  expect read(key, Names()) == :stray
+  expect read("{key} eli", Names()) == :accuses(:eli)
 }
 
 test "a cursor key doesn't swallow the name that's typed after it" {
   (up, left) = ("\u{1b}[A", "\u{1b}[D")
-  expect read("Ada{left}{left}{left}Eli", Names()) == none
-  expect read("{up}Ada or Bas", Names()) == none
-  expect read("{up}Eli", Names()) == :eli
+  expect read("Ada{left}{left}{left}Eli", Names()) == :stray
+  expect read("{up}Ada or Bas", Names()) == :stray
+  expect read("{up}Eli", Names()) == :accuses(:eli)
 }
 
 test "an initial has to stand alone" {
-  expect read(each("a1", "1 a 2", "b 4", "e e", "e, Eli"), Names()) == none
+  expect read(each("a1", "1 a 2", "b 4", "e e", "e, Eli"), Names()) == :stray
 }
 
 type Word = name(Rider) | color(Rider) | other
@@ -68,7 +68,7 @@ test "a line accuses a rider just when it names them and says nothing else" (wor
   for rider in Rider.all {
     mentions = words.count(word => word == :name(rider) or word == :color(rider))
     has_stray_s = gap == "’s " and words.size > 1
-    expect (read(line.join(gap), Names()) == rider)
+    expect (read(line.join(gap), Names()) == :accuses(rider))
       == (mentions > 0 and mentions == words.size and not has_stray_s)
   }
 }
@@ -97,8 +97,8 @@ test "nobody is accused by a line with anything else in its words" (
   gap = each("", " ", ", ", "’", "\u{1b}[D")
   strays = ([first] + more).flat_map(stray => stray.bytes())
   if strays.utf8() is some(word) and (word == rider.name or word == rider.color) { return }
-  expect read(concat([strays, gap, named]), Names()) == none
-  expect read(concat([named, gap, strays]), Names()) == none
+  expect read(concat([strays, gap, named]), Names()) == :stray
+  expect read(concat([named, gap, strays]), Names()) == :stray
 }
 
 test "a lone letter accuses a rider just when it's their initial, and could mean nobody else" {
@@ -106,7 +106,8 @@ test "a lone letter accuses a rider just when it's their initial, and could mean
   meant = Rider.all.filter(rider => rider.name[..1] == letter or rider.color[..1] == letter)
   line = each("{letter}", " {letter.upper_ascii()}. ")
   for rider in Rider.all {
-    expect (read(line, Names()) == rider) == (rider.name[..1] == letter and meant == [rider])
+    expect (read(line, Names()) == :accuses(rider))
+      == (rider.name[..1] == letter and meant == [rider])
   }
 }
 
@@ -146,40 +147,49 @@ test "any key, even Escape itself, keeps two names apart and accuses nobody alon
   key = "\u{1b}{each(Keystroke.all.map(key => "{key.code}") + [""])}"
   rider = each(Rider.all)
   name = each("{rider.title}", "{rider.name}", "{rider.color}")
-  expect read(key, Names()) == none
-  expect read("{key}{name}", Names()) == rider
-  expect (read("Dot{key}{name}", Names()) is none) == (rider != :dot)
+  expect read(key, Names()) == :stray
+  expect read("{key}{name}", Names()) == :accuses(rider)
+  expect (read("Dot{key}{name}", Names()) == :stray) == (rider != :dot)
 }
 
 test "no line can crash the reader" (line: List<u8>) {
-  _ = (read(line, Names()), read_shared_name(line, Names()), read_command(line, Names()))
+  _ = (read(line, Names()), read_choice(line, Names()))
 }
 
-test "a command is read whatever the capitals, spaces and punctuation, and accuses nobody" {
-  command = each(Command.all)
-  word = command.name
-  line = each("{word}", " {word.upper_ascii()}!\t", "“{word}…”", "\u{1b}[A{word}")
-  expect read_command(line, Names()) == command and read(line, Names()) == none
+fn each_typing_of(word: Str) -> Text {
+  each("{word}", " {word.upper_ascii()}!\t", "“{word}…”", "\u{1b}[A{word}")
+}
+
+test "a choice is read whatever the capitals, spaces and punctuation, and accuses nobody" {
+  choice = each(Choice.all)
+  line = each_typing_of(choice.name)
+  expect read_choice(line, Names()) == choice and read(line, Names()) == :stray
+}
+
+test "again is read whatever the capitals, spaces and punctuation, and isn't a choice" {
+  line = each_typing_of("again")
+  expect read(line, Names()) == :again and read_choice(line, Names()) == none
 }
 
 test "a command has to be the line's one word" {
-  word = each(Command.all).name
+  word = each("again", "replay", "next", "stop")
   line =
     each("{word} Eli", "{word} {word}", "{word} 2", "{word}é", "don't {word}", "{word[..1]}", "")
-  expect read_command(line, Names()) == none
-  expect read_command(concat([word, [' ', 0xff]]), Names()) == none
+  for typed in [copy line.bytes, concat([word, [' ', 0xff]])] {
+    expect read(typed, Names()) != :again and read_choice(typed, Names()) == none
+  }
 }
 
 const six = "Hanna,Jo,Kim,Luis,Marta,Noor"
 
 test "a rider is accused by their new name, and a replaced name accuses nobody" {
   names = Names.parse(six)
-  expect read(each("marta", " MARTA! ", "m", "black", "Marta, black"), names) == :eli
-  expect read(each("eli", "e", "mar", "Eli, black", "Marta Eli", "Marta Jo"), names) == none
+  expect read(each("marta", " MARTA! ", "m", "black", "Marta, black"), names) == :accuses(:eli)
+  expect read(each("eli", "e", "mar", "Eli, black", "Marta Eli", "Marta Jo"), names) == :stray
 }
 
 test "a name that has moved to another jersey accuses its new wearer" {
-  expect read(each("eli", "e", "Eli, yellow"), Names.parse("Eli,Jo,Kim,Luis,Ada")) == :ada
+  expect read(each("eli", "e", "Eli, yellow"), Names.parse("Eli,Jo,Kim,Luis,Ada")) == :accuses(:ada)
 }
 
 test "an initial accuses nobody if another rider's name or color begins with it" {
@@ -192,8 +202,8 @@ test "an initial accuses nobody if another rider's name or color begins with it"
     ("Jo", "y"),
   )
 
-  expect read(letter, Names.parse(list)) == none
-  expect read("g", Names.parse("Jo,Gus")) == :bas
+  expect read(letter, Names.parse(list)) == :stray
+  expect read("g", Names.parse("Jo,Gus")) == :accuses(:bas)
 }
 
 test "a name that begins or ends another accuses its own rider, unless it's on the other's jersey" {
@@ -205,18 +215,18 @@ test "a name that begins or ends another accuses its own rider, unless it's on t
     ("mart", Rider.dot),
     ("ma", Rider.eli),
   )
-  expect read(line, names) == rider and read_shared_name(line, names) == none
-  expect read("mar", names) == none
+  expect read(line, names) == :accuses(rider)
+  expect read("mar", names) == :shared_name(:ada)
 }
 
 test "a name that's on another jersey is known for one only when the line has nothing else" {
   names = Names.parse("Jo,Elias,Marta,Mark")
   alone = each("Eli", " “eli” ", "ELI, eli!", "\u{1b}[AEli")
-  expect read(alone, names) == none and read_shared_name(alone, names) == :eli
+  expect read(alone, names) == :shared_name(:eli)
 
   stray = each("", "e", "mar", "Eli, green", "Eli Elias", "Eli 2", "not Eli")
-  expect read(stray, names) == none and read_shared_name(stray, names) == none
-  expect read_shared_name(concat(["Eli ", [0xff]]), names) == none
+  expect read(stray, names) == :stray
+  expect read(concat(["Eli ", [0xff]]), names) == :stray
 }
 
 test "a key before a new name doesn't change who is accused, though they share letters" {
@@ -224,22 +234,23 @@ test "a key before a new name doesn't change who is accused, though they share l
   key = "\u{1b}{each(Keystroke.all.map(key => "{key.code}") + [""])}"
   rider = each(Rider.all)
   name = names.of(rider)
-  expect read(key, names) == none
+  expect read(key, names) == :stray
 
   // Escape and then "OH" is just what the Home key sends.
   line = key + each(name, name.lower_ascii(), name.upper_ascii())
-  expect read(line, names) == if line == pressed([:home]) { none } else { rider }
+  expect read(line, names) == if line == pressed([:home]) { :stray } else { :accuses(rider) }
 }
 
 test "a key that could be part of one name, or come before another, accuses nobody" {
   names = Names.parse("Bella,Ella,Omar,Mar,Lack")
-  expect read("\u{1b}{each("bella", "Omar", "black")}", names) == none
-  expect read("\u{1b}Bella", names) == :ada and read("\u{1b}bElla", names) == :bas
+  expect read("\u{1b}{each("bella", "Omar", "black")}", names) == :stray
+  expect read("\u{1b}Bella", names) == :accuses(:ada)
+    and read("\u{1b}bElla", names) == :accuses(:bas)
 }
 
 // These are Escape and Bjorn's jersey, and Alt-Right and Randy's.
 test "a key doesn't turn a jersey's letters into another rider's name" {
-  expect read("\u{1b}{each("bjo", "fran")}", Names.parse("Jo,Bjorn,Fran,Randy")) == none
+  expect read("\u{1b}{each("bjo", "fran")}", Names.parse("Jo,Bjorn,Fran,Randy")) == :stray
 }
 
 // These are few and much alike, so that a list of them often clashes.
@@ -264,12 +275,15 @@ test "a list is taken just when each rider can be accused, and then by no other'
   for word in words + Friend.all.map(friend => "{friend.name}") {
     owner = Rider.all.first_where(rider => word == words[Int(rider)] or word == rider.color)
     is_shared = word.size == 3 and words.any(other => other != word and other.starts_with(word))
-    expect (read(word, names), read_shared_name(word, names))
-      == if is_shared { (none, owner) } else { (owner, none) }
+    expect read(word, names) == match owner {
+      some(rider) if is_shared => :shared_name(rider)
+      some(rider) => :accuses(rider)
+      none => :stray
+    }
   }
 
   for rider in Rider.all {
-    expect read(rider.color, names) == rider
-    expect read("{words[Int(rider)]}, {rider.color}", names) == rider
+    expect read(rider.color, names) == :accuses(rider)
+    expect read("{words[Int(rider)]}, {rider.color}", names) == :accuses(rider)
   }
 }

@@ -48,7 +48,7 @@ fn read_names(options: Options) -> Names {
 
   // That word would accuse a rider instead of getting a second look. The tour's other words are
   // never read at the question.
-  if options.tour and accusation.read("again", names) is not none { fail Unusable.again_in_tour }
+  if options.tour and accusation.read("again", names) != :again { fail Unusable.again_in_tour }
   names
 }
 
@@ -85,8 +85,8 @@ fn hear_accusation(
 ) -> Rider? {
   // It gives up only when the input ends, and accuses only the rider who was read from a line.
   claim if succeeds and result is none { last io.Reader.read_line returned none }
-  claim if succeeds and result is not none {
-    last accusation.read returned named and named == result
+  claim if succeeds and result is some(rider) {
+    last accusation.read returned answer and answer == :accuses(rider)
   }
 
   // A second look is spent just when it's shown, and only one who has it gets it.
@@ -99,17 +99,15 @@ fn hear_accusation(
     invariant look == old look or (old look == :unused and look == :used)
     invariant look_again.calls.size == if look == old look { 0 } else { 1 }
 
-    line = try input.read_line()
-    if accusation.read(line, names) is some(rider) { return rider }
-    if accusation.read_shared_name(line, names) is some(rider) {
-      press.print([show.which_jersey(names.of(rider), look == :unused)])
-    } else if look == :not_offered or accusation.read_command(line, names) != :again {
-      press.print([show.question_again(names, look == :unused)])
-    } else if look == :used {
-      press.print([show.no_third_look()])
-    } else {
-      look = :used
-      look_again(press, viewing, names)
+    match accusation.read(try input.read_line(), names) {
+      :accuses(rider) => return rider
+      :shared_name(rider) => press.print([show.which_jersey(names.of(rider), look == :unused)])
+      :again if look == :used => press.print([show.no_third_look()])
+      :again if look == :unused => {
+        look = :used
+        look_again(press, viewing, names)
+      }
+      :again | :stray => press.print([show.question_again(names, look == :unused)])
     }
   }
 }
@@ -260,7 +258,7 @@ fn hear_choice(
   var spare_rows = verdict.spare_rows()
   loop {
     line = input.read_line() else return false
-    match accusation.read_command(line, names) {
+    match accusation.read_choice(line, names) {
       some(:next) => return true
       some(:stop) => return false
       some(:replay) => {
@@ -268,7 +266,7 @@ fn hear_choice(
         press.print([show.reckoning(ride, names)])
         spare_rows = 0
       }
-      some(:again) | none => spare_rows -= echoed_rows(line)
+      none => spare_rows -= echoed_rows(line)
     }
 
     if spare_rows > 0 {

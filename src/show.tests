@@ -82,7 +82,7 @@ test "the question shows each rider in their jersey, above a color that accuses 
   lines = block.print(:plain).lines()
   x = lines[2].cut_text(rider.title).0.char_count()
   expect block.rows[2][x].ground == rider.jersey
-  expect accusation.read(lines[5][x - 3..min(x + 6, lines[5].size)], Names()) == rider
+  expect accusation.read(lines[5][x - 3..min(x + 6, lines[5].size)], Names()) == :accuses(rider)
 }
 
 // These begin one another, and the riders' own names and colors, so jerseys often read alike. Some
@@ -124,8 +124,7 @@ test "typing the letters on a jersey never accuses a different rider" (friends: 
     seen = letters_seen_on(rider, names)
     for line in ["{seen}", seen.lower_ascii(), "{seen.upper_ascii()}, {seen}!"] {
       for key in ["", "\u{1b}", "\u{1b}b", "\u{1b}f", "\u{1b}[A", "\u{1b}OH"] {
-        accused = accusation.read(key + line, names)
-        expect accused is none or accused == rider
+        if accusation.read(key + line, names) is :accuses(accused) { expect accused == rider }
       }
     }
   }
