@@ -71,43 +71,43 @@ fn Press.print(self, sheets: [Sheet]) {
   }
 }
 
-// Only a tour's stages offer one.
-type SecondLook = not_offered | unused | used
+// What the player did at the question. Nobody is accused if the input ended first.
+data Hearing { accused: Rider?, looked_twice: Bool }
 
-// Asks until a line accuses a rider, and prints `viewing` again if the player takes a second look.
-// Returns none if the input ends first.
+// Asks until a line accuses a rider. A tour's stage passes the sheets that a second look prints.
 fn hear_accusation(
   press: Press,
   edit input: io.Reader,
-  viewing: [Sheet],
-  edit look: SecondLook,
   names: Names,
-) -> Rider? {
+  second_look: [Sheet]? = none,
+) -> Hearing {
   // It gives up only when the input ends, and accuses only the rider who was read from a line.
-  claim if succeeds and result is none { last io.Reader.read_line returned none }
-  claim if succeeds and result is some(rider) {
+  claim if succeeds and result.accused is none { last io.Reader.read_line returned none }
+  claim if succeeds and result.accused is some(rider) {
     last accusation.read returned answer and answer == :accuses(rider)
   }
 
   // A second look is spent just when it's shown, and only one who has it gets it.
   claim look_again.calls.size <= 1
-  claim if old look != :unused { look_again never called }
-  claim if succeeds and old look == :unused { (look == :used) == (look_again called) }
+  claim if second_look is none { look_again never called }
+  claim if succeeds { result.looked_twice == (look_again called) }
 
-  press.print([show.question(names, look == :unused)])
+  press.print([show.question(names, second_look is not none)])
+  var looked_twice = false
   loop {
-    invariant look == old look or (old look == :unused and look == :used)
-    invariant look_again.calls.size == if look == old look { 0 } else { 1 }
+    invariant look_again.calls.size == if looked_twice { 1 } else { 0 }
 
-    match accusation.read(try input.read_line(), names) {
-      :accuses(rider) => return rider
-      :shared_name(rider) => press.print([show.which_jersey(names.of(rider), look == :unused)])
-      :again if look == :used => press.print([show.no_third_look()])
-      :again if look == :unused => {
-        look = :used
+    line = input.read_line() else return Hearing { accused: none, looked_twice }
+    offers_look = second_look is not none and not looked_twice
+    match accusation.read(line, names) {
+      :accuses(rider) => return Hearing { accused: rider, looked_twice }
+      :shared_name(rider) => press.print([show.which_jersey(names.of(rider), offers_look)])
+      :again if looked_twice => press.print([show.no_third_look()])
+      :again if second_look is some(viewing) => {
+        looked_twice = true
         look_again(press, viewing, names)
       }
-      :again | :stray => press.print([show.question_again(names, look == :unused)])
+      :again | :stray => press.print([show.question_again(names, offers_look)])
     }
   }
 }
@@ -129,7 +129,7 @@ fn play(press: Press, seed: u32, names: Names) {
   }
 
   claim before show.replay(outing, _) { last Ride.new returned dealt and outing == dealt }
-  claim before hear_accusation(_, _, _, _, _) { show.first_viewing returned _ }
+  claim before hear_accusation(_, _, _, _) { show.first_viewing returned _ }
   claim if succeeds { show.verdict called and show.replay called }
   claim look_again never called
 
@@ -137,16 +137,15 @@ fn play(press: Press, seed: u32, names: Names) {
   claim before show.verdict(outing, judged, _) {
     last Ride.new returned dealt
       and outing == dealt
-      and last hear_accusation returned accused
-      and (judged is :caught) == (accused == dealt.cheat)
+      and last hear_accusation returned heard
+      and (judged is :caught) == (heard.accused == dealt.cheat)
   }
 
   ride = Ride(seed)
   press.print([show.title(seed, names)])
-  viewing = show.first_viewing(ride.spells, ride.frames, names)
-  press.print(viewing)
-  var input = io.stdin(), look = SecondLook.not_offered
-  accused = hear_accusation(press, edit input, viewing, edit look, names)
+  press.print(show.first_viewing(ride.spells, ride.frames, names))
+  var input = io.stdin()
+  accused = hear_accusation(press, edit input, names).accused
   verdict = accusation.judge(accused, ride.cheat)
   press.print([show.verdict(ride, verdict, names)])
   press.print(show.replay(ride, names))
@@ -223,9 +222,9 @@ fn play_stage(
   press.print([show.stage_title(seed, stage, names)])
   viewing = show.first_viewing(ride.spells, ride.frames, names, stage)
   press.print(viewing)
-  var look = SecondLook.unused
-  accused = hear_accusation(press, edit input, viewing, edit look, names)
-  outcome = Outcome { stage, cheat: ride.cheat, accused, looked_twice: look == :used }
+  Hearing { accused, looked_twice } =
+    hear_accusation(press, edit input, names, second_look: viewing)
+  outcome = Outcome { stage, cheat: ride.cheat, accused, looked_twice }
   verdict = show.stage_verdict(ride, outcome, names)
   press.print([verdict])
 
@@ -240,8 +239,8 @@ spec fn is_as_played(outcome: Outcome, stage: Stage) -> Bool {
   outcome.stage == stage
     and last Ride.for_stage returned dealt
     and outcome.cheat == dealt.cheat
-    and last hear_accusation returned accused
-    and outcome.accused == accused
+    and last hear_accusation returned heard
+    and outcome.accused == heard.accused
     and outcome.looked_twice == (look_again called)
 }
 
