@@ -1,9 +1,8 @@
 // These tests run the real main on a simulated machine.
 import tasks
-import extra/tui
 import server/scenarios { HostProcess, run_command, start_command }
 import ./excuses { Excuse }
-import ./spectator { Page, without_color }
+import ./spectator { Tally }
 
 const second_asking = "Type just one name or color: Ada, Bas, Cor, Dot, Eli, Fay."
 
@@ -94,22 +93,15 @@ test "on a terminal, the verdict stays for five seconds and the tally for six" w
   })
 }
 
-// The rows that can be seen in a terminal of 80 by 24.
-fn screen(game: HostProcess) -> List<Text> {
-  var pane = tui.Pane.new(80, 24, 0)
-  _ = pane.push(game.terminal_output().bytes)
-  pane.frame(0).text().lines().map(row => "{row}")
-}
-
 test "a terminal of 80 by 24 shows the title and a frame with their headings" with scenarios {
   color = each("always", "off")
   with_game(() => {
     game = start_command("--ride 7 --color {color}", has_terminal: true)
     _ = tasks.sleep(1s)
-    expect screen(game)[0] == " Ride 7"
+    expect spectator.screen(game)[0] == " Ride 7"
 
     _ = tasks.sleep(28750ms)
-    rows = screen(game)
+    rows = spectator.screen(game)
     expect rows[0].starts_with(" The ride ") and rows[0].ends_with(" frame 40 of 120")
     picture = rows[1..21].join("\n")
     expect Rider.all.all(rider => picture.contains(rider.title))
@@ -125,7 +117,9 @@ const longest_names = "--names Annelies,Bernhard,Clarisse,Dominika,Emmanuel,Flor
 test "each sheet fits 80 by 24, and each full one takes the last one's place" with scenarios {
   command = "--ride {each(0, 7, 2)} --color {each("always", "off")} {each("", longest_names)}"
   with_game(() => {
-    lines = run_command(command, input: "?\nada\n").stdout.lines().map(line => without_color(line))
+    lines = run_command(command, input: "?\nada\n").stdout
+      .lines()
+      .map(line => spectator.without_color(line))
     expect lines.all(line => line.char_count() <= 80)
 
     starts = List
@@ -215,7 +209,7 @@ test "a name, a color, both or an initial is taken at the first asking" with sce
 test "an initial after a cursor key is asked for again" with scenarios {
   with_game(() => {
     output = run_command("--ride 7", input: "\u{1b}[Ae\ne\n").stdout
-    expect answers_to_strays(output) == [second_asking]
+    expect spectator.answers_to_strays(output) == [second_asking]
     expect output.contains("Quite right. Eli is shocked, and not at all out of breath.")
   })
 }
@@ -324,18 +318,11 @@ test "the replay that's printed is the ride that was printed first" with scenari
   })
 }
 
-// Who is crying out on this page, and what about.
-fn mishap_on(page: Page) -> (Rider, Excuse)? {
-  seen = try page.sightings().first_where(seen => seen.cry is not none)
-  excuse = Excuse.all.first_where(excuse => seen.cry == excuse.cry) else panic("a cry is garbled")
-  (seen.rider, excuse)
-}
-
 test "a player who only counts the mishaps is left with more than one suspect" with scenarios {
   with_game(() => {
     var mishaps = List<(Rider, Excuse)>()
     for page in spectator.pages(printed(1), "The ride") {
-      if mishap_on(page) is some(mishap) { _ = mishaps.push_unique(mishap) }
+      if page.mishap() is some(mishap) { _ = mishaps.push_unique(mishap) }
     }
 
     // Any replay shows that a cheat has two.
@@ -352,7 +339,7 @@ test "the first viewing's words say who leads and what has gone wrong, and no mo
       [leader] =
         Rider.all.filter(rider => front.contains(rider.title)) else panic("one rider leads")
       expect page.sightings().all(other => other.left <= page.sighting(leader).left)
-      expect trouble == match mishap_on(page) {
+      expect trouble == match page.mishap() {
         some((rider, excuse)) => "{rider.title} {excuse.report}"
         none => ""
       }
@@ -382,7 +369,7 @@ test "the replay prints each dodge's caption under it, and clears the honest" wi
         expect front == first_front or front.starts_with("{first_front[..3]} gets a barn by luck")
       }
 
-      match mishap_on(page) {
+      match page.mishap() {
         some((rider, excuse)) if rider == cheat => {
           expect trouble.ends_with(": {cheat.title} {excuses.as_dodge(excuse)}")
           _ = dodges.push_unique(trouble)
@@ -402,8 +389,7 @@ test "the reckoning adds up the sweat that was seen" with scenarios {
     output = printed(seed)
     viewing = spectator.pages(output, "The ride")
     sightings = viewing.flat_map(page => page.sightings())
-    [reckoning] = spectator.pages(output, "Frames spent in the wind") else panic("there's one")
-    bars = reckoning.rows[2..8].map(row => spectator.text(row))
+    [Tally { bars }] = spectator.tallies(output) else panic("there's one")
     for rider in Rider.all {
       bar = bars.first_where(bar => bar.starts_with(" {rider.title}")) else panic("each has a bar")
       sweating = sightings.count(seen => seen.rider == rider and seen.is_sweating)
@@ -532,7 +518,7 @@ test "tour 7 keeps the dodges and the tallies of its later stages" with scenario
     expect output.contains(
       " Dodge 3: Eli tightens a shoe. It is a slip-on.\n          It begins at frame 85.\n"
     )
-    expect spectator.tallies(output) == [
+    expect spectator.tallies(output).map(tally => tally.figures()) == [
       "Dot 36, Ada 34, Fay 32, Cor 26, Bas 21, Eli 3",
       "Cor 38, Eli 38, Ada 32, Bas 30, Dot 24, Fay 4",
     ]
@@ -595,33 +581,19 @@ test "a player who only watches the front catches the cheat of every stage" with
 
 const offer = `Or type "again" for a second look, at half the points.`
 
-// The 23 lines of each frame of a first viewing, however it's colored.
-fn first_viewings(output: Str) -> List<Text> {
-  lines = output.lines()
-  List
-    .filled_by(lines.size, at => at)
-    .filter(at => lines[at].contains(" The ride  "))
-    .map(at => lines[at..at + 23].join("\n"))
-}
-
 test "there's one second look, which halves the points, and replays are free" with scenarios {
   set_time_limit(120s)
   color = each("always", "off")
   with_game(() => {
     output = toured(["Again!", "again", "eli", "replay", "replay", "stop"], "--color {color}")
-    seen = first_viewings(output)
+    seen = spectator.first_viewings(output)
     expect seen.size == 240 and seen[..120] == seen[120..]
     expect not spectator.has_vermilion(output.cut_text("The verdict").0)
     expect output.count("You've had your second look.") == 1
     expect output.count(" The replay ") == 240 and output.contains("Total: 1 of 12")
 
-    [_, one, other] =
-      output.split_text("Frames spent in the wind").list() else panic("there are two")
-    for rest in [one, other] {
-      bars = rest.lines()[2..8].map(line => without_color(line))
-      expect bars.map(bar => bar.replace("▇", "").replace("░", "").words().list().join(" "))
-        == ["Bas 44", "Cor 34", "Ada 25", "Dot 25", "Fay 25", "Eli 1"]
-    }
+    expect spectator.tallies(output).map(tally => tally.figures())
+      == List.filled(2, "Bas 44, Cor 34, Ada 25, Dot 25, Fay 25, Eli 1")
   })
 }
 
@@ -668,7 +640,8 @@ test "each stage has its own second look, and no answer changes the stages" with
   with_game(() => {
     output = toured(answers.words().map(word => "{word}"))
     expect output.contains("Total: {total} of 12")
-    expect Set.of(first_viewings(output)).keys() == first_viewings(stages.join(""))
+    expect Set.of(spectator.first_viewings(output)).keys()
+      == spectator.first_viewings(stages.join(""))
   })
 }
 
@@ -683,7 +656,7 @@ test "a single ride has no second look" with scenarios {
 }
 
 fn expect_whole_verdict(game: HostProcess, stage: Stage) {
-  rows = screen(game).filter(row => row != "")
+  rows = spectator.screen(game).filter(row => row != "")
   top = rows.find_last_where(row => row.starts_with(" The verdict ")) else panic("it's off the top")
   expect rows[top].ends_with("Stage {Int(stage) + 1} of 3")
   expect rows[top..].count(row => row.contains("You earn ")) == 1
@@ -708,7 +681,7 @@ test "a terminal of 80 by 24 shows each verdict whole, and then the standings" w
       type_line(game, "next")
     }
 
-    rows = screen(game).filter(row => row != "").last_items(7)
+    rows = spectator.screen(game).filter(row => row != "").last_items(7)
     expect rows[0] == " The standings" and rows[4] == " Total: 12 of 12"
     expect rows[6] == " To set this tour for a friend, use --tour --ride 7"
     expect game.exit_code() == 0
@@ -727,29 +700,22 @@ test "the verdict is on the screen after a replay, and after any stray lines" wi
     }
 
     type_line(game, "stop")
-    expect screen(game).has(" Total: 0 of 12")
+    expect spectator.screen(game).has(" Total: 0 of 12")
   })
 }
 
 // The rest are tests of --names.
 const the_six = "--names Hanna,Jo,Kim,Luis,Marta,Noor"
 
-// The rows of every picture in both viewings.
-fn pictures(output: Str) -> Text {
-  pages = spectator.pages(output, "The ride") + spectator.pages(output, "The replay")
-  expect pages.size == 240
-  pages.flat_map(page => page.picture().map(row => spectator.text(row))).join("\n")
-}
-
 test "with new names, the pictures differ only in the jerseys" with scenarios {
   set_time_limit(120s)
   with_game(() => {
-    var expected = pictures(printed(7))
+    var expected = spectator.pictures(printed(7))
     for at, letters in ["Han", "Jo ", "Kim", "Lui", "Mar", "Noo"] {
       expected = expected.replace(Rider.all[at].title, letters)
     }
 
-    expect pictures(run_command("--ride 7 --color always {the_six}").stdout) == expected
+    expect spectator.pictures(run_command("--ride 7 --color always {the_six}").stdout) == expected
   })
 }
 
@@ -760,11 +726,9 @@ test "the verdict, the replay and the tally have the new names" with scenarios {
     expect output.contains("\n Dodge 1: Marta loses a cap, at the third attempt.\n")
     expect Rider.all.all(rider => not output.contains(rider.title))
 
-    tally = output.cut_text("Frames spent in the wind").1 else panic("there's a tally")
-    bars = tally.lines()[2..8].map(bar => bar.replace("░", "▇"))
-    expect bars.all(bar => bar.find_bytes("▇") == 8)
-    expect bars.map(bar => bar.replace("▇", "").words().list().join(" "))
-      == ["Jo 44", "Kim 34", "Hanna 25", "Luis 25", "Noor 25", "Marta 1"]
+    [tally] = spectator.tallies(output) else panic("there's one")
+    expect tally.bars.all(bar => bar.replace("░", "▇").find_bytes("▇") == 8)
+    expect tally.figures() == "Jo 44, Kim 34, Hanna 25, Luis 25, Noor 25, Marta 1"
   })
 }
 
@@ -787,16 +751,10 @@ test "a new name's initial and its color accuse as usual" with scenarios {
 const two_elis = "--ride 4 --names Jo,Elias"
 const which_eli = `More than one jersey reads "Eli". Type that rider's color.`
 
-// The lines between the first question and its verdict.
-fn answers_to_strays(output: Str) -> List<Text> {
-  rest = output.cut_text("Type a name or a color.\n").1 else panic("there's a question")
-  rest.cut_text(" The verdict").0.lines().map(line => "{line.trim()}")
-}
-
 test "a name that another jersey reads accuses nobody, and I'm asked for a color" with scenarios {
   with_game(() => {
     output = run_command(two_elis, input: "Eli\nELI, eli!\ngreen\n").stdout
-    expect answers_to_strays(output) == [which_eli, which_eli]
+    expect spectator.answers_to_strays(output) == [which_eli, which_eli]
     expect output.contains("Quite right. Elias is shocked, and not at all out of breath.")
   })
 }
@@ -806,7 +764,7 @@ test "riders whose jerseys read alike are accused by a longer name or a color" w
   (line, ruling) = each(("elias", "Quite right. Elias "), ("black", wrong), ("Eli, black", wrong))
   with_game(() => {
     output = run_command(two_elis, input: "{line}\n").stdout
-    expect answers_to_strays(output).is_empty() and output.contains(ruling)
+    expect spectator.answers_to_strays(output).is_empty() and output.contains(ruling)
   })
 }
 
@@ -815,7 +773,7 @@ test "any other stray line is answered as usual, though two jerseys read alike" 
   with_game(() => {
     output =
       run_command("--ride 7 --names Sam,Jo,Kim,Luis,Samuel", input: "s\nsam black\nsam\n").stdout
-    expect answers_to_strays(output)
+    expect spectator.answers_to_strays(output)
       == [usual, usual, `More than one jersey reads "Sam". Type that rider's color.`]
     expect output.contains("You name nobody, which suits one rider very well.")
   })
@@ -824,7 +782,7 @@ test "any other stray line is answered as usual, though two jerseys read alike" 
 test "in a tour, a name that another jersey reads costs nothing" with scenarios {
   with_game(() => {
     output = run_command("--tour {two_elis}", input: "eli\ngreen\nstop\n").stdout
-    expect answers_to_strays(output) == [offer, which_eli, offer]
+    expect spectator.answers_to_strays(output) == [offer, which_eli, offer]
     expect output.contains(
       "Stage 1: Elias cheated. You looked once and accused Elias, for 2 points."
     )
@@ -859,7 +817,7 @@ test "after a third look is refused, a name that another jersey reads gets no of
 test "a name that only begins another jersey's letters is taken at once" with scenarios {
   with_game(() => {
     output = run_command("--ride 4 --names Joe,Jo", input: "jo\n").stdout
-    expect answers_to_strays(output).is_empty() and output.contains("Quite right. Jo ")
+    expect spectator.answers_to_strays(output).is_empty() and output.contains("Quite right. Jo ")
     expect output.lines().last() == " To set this ride for a friend, use --ride 4 --names Joe,Jo"
   })
 }
@@ -1016,10 +974,10 @@ test "with no color and all the jerseys alike, watching the front finds the chea
   with_game(() => {
     output = run_command("--ride {seed} --names {friends.join(",")}").stdout
     var workers = List<Text>()
-    for frame in first_viewings(output) {
+    for frame in spectator.first_viewings(output) {
       rows = frame.lines()
-      wheels = rows.map(row => column_of(row, "(_)(_)"))
-      sweat = rows.map(row => column_of(row, "°'Mar"))
+      wheels = rows.map(row => spectator.column_of(row, "(_)(_)"))
+      sweat = rows.map(row => spectator.column_of(row, "°'Mar"))
 
       // As a turn begins, the last leader is level with the one whom the caption names.
       is_alone = wheels.count(column => column == wheels.max()) == 1
@@ -1030,10 +988,4 @@ test "with no color and all the jerseys alike, watching the front finds the chea
       else panic("there should be just one suspect")
     expect output.contains("It was {suspect}.")
   })
-}
-
-// The last column at which this part begins, or -1 if the row doesn't have it.
-fn column_of(row: Str, part: Str) -> Int {
-  pieces = row.split_text(part).list()
-  if pieces.size == 1 { -1 } else { pieces[..pieces.size - 1].join(part).char_count() }
 }

@@ -1,7 +1,10 @@
-// Reads a game's output as a player would, knowing nothing of how it was drawn. It's for output in
-// true color.
+// Reads a game's output as a player would, knowing nothing of how it was drawn.
+import extra/tui
+import server/scenarios { HostProcess }
+import ./excuses { Excuse }
 import ./riders { Rider }
 
+// Marks and pages are read from output in true color.
 const vermilion = "227;66;32"
 
 // One printed character, and the two colors that it's in.
@@ -90,6 +93,13 @@ pub fn Page.sighting(self, rider: Rider) -> Sighting {
   @sightings().first_where(seen => seen.rider == rider) else panic("a rider can't be seen")
 }
 
+// Who is crying out on this page, and what about.
+pub fn Page.mishap(self) -> (Rider, Excuse)? {
+  seen = try @sightings().first_where(seen => seen.cry is not none)
+  excuse = Excuse.all.first_where(excuse => seen.cry == excuse.cry) else panic("a cry is garbled")
+  (seen.rider, excuse)
+}
+
 // Whoever is sweating with nobody ahead of them.
 pub fn Page.sweating_in_front(self) -> List<Rider> {
   all = @sightings()
@@ -104,15 +114,57 @@ pub fn suspects(viewing: [Page]) -> List<Rider> {
   Rider.all.filter(rider => not workers.has(rider))
 }
 
+// The rows of every picture in both viewings of a single ride.
+pub fn pictures(output: Str) -> Text {
+  viewed = pages(output, "The ride") + pages(output, "The replay")
+  expect viewed.size == 240
+  viewed.flat_map(page => page.picture().map(row => text(row))).join("\n")
+}
+
+// The functions from here on don't need true color.
 pub fn without_color(line: Str) -> Text {
   runs = line.split_text("\u{1b}[").list()
   runs[0] + runs[1..].map(run => run.cut('m').1 else panic("a code ends with m")).join("")
 }
 
-// The figures of each tally, from its top bar down, as in "Bas 44, Cor 34, …".
-pub fn tallies(output: Str) -> List<Text> {
+// The 23 lines of each frame of a first viewing, however it's colored.
+pub fn first_viewings(output: Str) -> List<Text> {
+  lines = output.lines()
+  List
+    .filled_by(lines.size, at => at)
+    .filter(at => lines[at].contains(" The ride  "))
+    .map(at => lines[at..at + 23].join("\n"))
+}
+
+// The last column at which this part begins, or -1 if the row doesn't have it.
+pub fn column_of(row: Str, part: Str) -> Int {
+  pieces = row.split_text(part).list()
+  if pieces.size == 1 { -1 } else { pieces[..pieces.size - 1].join(part).char_count() }
+}
+
+// The lines between the first question and its verdict.
+pub fn answers_to_strays(output: Str) -> List<Text> {
+  rest = output.cut_text("Type a name or a color.\n").1 else panic("there's a question")
+  rest.cut_text(" The verdict").0.lines().map(line => "{line.trim()}")
+}
+
+// The six lines of a tally, from the top down, without their color.
+pub data Tally { bars: List<Text> }
+
+pub fn tallies(output: Str) -> List<Tally> {
   output.split_text("Frames spent in the wind").list()[1..].map(rest => {
-    bars = rest.lines()[2..8].map(line => without_color(line).replace("▇", "").replace("░", ""))
-    bars.map(bar => bar.words().list().join(" ")).join(", ")
+    Tally { bars: rest.lines()[2..8].map(line => without_color(line)) }
   })
+}
+
+// Each bar's name and number, as in "Bas 44, Cor 34, …".
+pub fn Tally.figures(self) -> Text {
+  @bars.map(bar => bar.replace("▇", "").replace("░", "").words().list().join(" ")).join(", ")
+}
+
+// The rows that can be seen in a terminal of 80 by 24.
+pub fn screen(game: HostProcess) -> List<Text> {
+  var pane = tui.Pane.new(80, 24, 0)
+  _ = pane.push(game.terminal_output().bytes)
+  pane.frame(0).text().lines().map(row => "{row}")
 }
