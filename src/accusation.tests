@@ -1,3 +1,5 @@
+import ./names { six_names }
+
 test "a rider is accused by name or color, whatever the capitals and punctuation" {
   rider = each(Rider.all)
   line = each(
@@ -180,10 +182,8 @@ test "a command has to be the line's one word" {
   }
 }
 
-const six = "Hanna,Jo,Kim,Luis,Marta,Noor"
-
 test "a rider is accused by their new name, and a replaced name accuses nobody" {
-  names = Names.parse(six)
+  names = Names.parse(six_names)
   expect read(each("marta", " MARTA! ", "m", "black", "Marta, black"), names) == :accuses(:eli)
   expect read(each("eli", "e", "mar", "Eli, black", "Marta Eli", "Marta Jo"), names) == :stray
 }

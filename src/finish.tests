@@ -1,7 +1,7 @@
 import ./stage { Stage }
 
 // Checks that the cheat is in the wind, and that all six can be seen whole.
-fn expect_comeuppance(panel: Panel, cheat: Rider) {
+pub fn expect_comeuppance(panel: Panel, cheat: Rider) {
   expect panel.scene.is_exposed(panel.scene.figure(cheat))
   picture = panel.scene.draw(Names()).print(:plain)
   expect picture.count("(_)(_)") == 6 and Rider.all.all(rider => picture.contains(rider.title))

@@ -2,6 +2,7 @@
 import tasks
 import server/scenarios { HostProcess, run_command, start_command }
 import ./excuses { Excuse }
+import ./names { longest_names, six_names }
 import ./spectator { Tally }
 
 const second_asking = "Type just one name or color: Ada, Bas, Cor, Dot, Eli, Fay."
@@ -111,11 +112,10 @@ test "a terminal of 80 by 24 shows the title and a frame with their headings" wi
   })
 }
 
-const longest_names = "--names Annelies,Bernhard,Clarisse,Dominika,Emmanuel,Florence"
-
 // These rides have the three revenges.
 test "each sheet fits 80 by 24, and each full one takes the last one's place" with scenarios {
-  command = "--ride {each(0, 7, 2)} --color {each("always", "off")} {each("", longest_names)}"
+  names = each("", "--names {longest_names}")
+  command = "--ride {each(0, 7, 2)} --color {each("always", "off")} {names}"
   with_game(() => {
     lines = run_command(command, input: "?\nada\n").stdout
       .lines()
@@ -705,8 +705,6 @@ test "the verdict is on the screen after a replay, and after any stray lines" wi
 }
 
 // The rest are tests of --names.
-const the_six = "--names Hanna,Jo,Kim,Luis,Marta,Noor"
-
 test "with new names, the pictures differ only in the jerseys" with scenarios {
   set_time_limit(120s)
   with_game(() => {
@@ -715,13 +713,14 @@ test "with new names, the pictures differ only in the jerseys" with scenarios {
       expected = expected.replace(Rider.all[at].title, letters)
     }
 
-    expect spectator.pictures(run_command("--ride 7 --color always {the_six}").stdout) == expected
+    expect spectator.pictures(run_command("--ride 7 --color always --names {six_names}").stdout)
+      == expected
   })
 }
 
 test "the verdict, the replay and the tally have the new names" with scenarios {
   with_game(() => {
-    output = run_command("--ride 7 {the_six}", input: "marta\n").stdout
+    output = run_command("--ride 7 --names {six_names}", input: "marta\n").stdout
     expect output.contains("\n Quite right. Marta is shocked, and not at all out of breath.\n")
     expect output.contains("\n Dodge 1: Marta loses a cap, at the third attempt.\n")
     expect Rider.all.all(rider => not output.contains(rider.title))
@@ -734,7 +733,7 @@ test "the verdict, the replay and the tally have the new names" with scenarios {
 
 test "a replaced name, its initial and a jersey's letters are asked for again" with scenarios {
   with_game(() => {
-    output = run_command("--ride 7 {the_six}", input: "eli\ne\nmar\nHANNA!\n").stdout
+    output = run_command("--ride 7 --names {six_names}", input: "eli\ne\nmar\nHANNA!\n").stdout
     expect output.count(" Type just one name or color: Hanna, Jo, Kim, Luis, Marta, Noor.\n") == 3
     expect output.contains("Wrong. Hanna took 2 turns in the wind, and is too tired to be hurt.")
   })
@@ -743,7 +742,8 @@ test "a replaced name, its initial and a jersey's letters are asked for again" w
 test "a new name's initial and its color accuse as usual" with scenarios {
   line = each("m", "black", "Marta, black")
   with_game(() => {
-    expect run_command("--ride 7 {the_six}", input: "{line}\n").stdout.contains("Quite right.")
+    expect run_command("--ride 7 --names {six_names}", input: "{line}\n").stdout
+      .contains("Quite right.")
   })
 }
 
@@ -834,13 +834,16 @@ test "riders left over keep their names, and the closing line has just mine" wit
 test "a tour has the new names from its first title to its standings" with scenarios {
   set_time_limit(120s)
   with_game(() => {
-    output = toured(["marta", "next", "again", "marta", "next", "luis", "next"], the_six)
+    output =
+      toured(["marta", "next", "again", "marta", "next", "luis", "next"], "--names {six_names}")
     expect output.lines().filter_map(line => line.strip_prefix(" It was ")).join(" ")
       == "Marta. You earn 2 points. Marta. You earn 2 points. Noor. You earn 0 points."
     expect output.count("The candles need a windbreak, and it is Noor's turn.") == 14
     expect output.contains("Stage 3: Noor cheated. You looked once and accused Luis, for 0 points.")
     expect output.contains("Total: 4 of 12")
-    expect output.ends_with(" To set this tour for a friend, use\n --tour --ride 7 {the_six}\n")
+    expect output.ends_with(
+      " To set this tour for a friend, use\n --tour --ride 7 --names {six_names}\n"
+    )
     expect Rider.all.all(rider => not output.contains(rider.title))
   })
 }
@@ -893,11 +896,11 @@ test "the help describes --names" with scenarios {
   })
 }
 
-const long_list = "Annelies,Bernardo,Caroline,Dominika,Emmanuel,Federico"
-
 test "a closing line that doesn't fit has all its options on the second line" with scenarios {
-  (options, kind) =
-    each(("--ride 7 {the_six}", "ride"), ("--tour --ride 7 --names {long_list}", "tour"))
+  (options, kind) = each(
+    ("--ride 7 --names {six_names}", "ride"),
+    ("--tour --ride 7 --names {longest_names}", "tour"),
+  )
   with_game(() => {
     expect run_command(options).stdout.lines().last_items(2)
       == [" To set this {kind} for a friend, use", " {options}"]
@@ -907,8 +910,8 @@ test "a closing line that doesn't fit has all its options on the second line" wi
 test "options that don't fit a line break after --names, and half are refused" with scenarios {
   half = "--tour --ride 999999 --names"
   with_game(() => {
-    expect run_command("{half} {long_list}").stdout.lines().last_items(2)
-      == [" To set this tour for a friend, use {half}", " {long_list}"]
+    expect run_command("{half} {longest_names}").stdout.lines().last_items(2)
+      == [" To set this tour for a friend, use {half}", " {longest_names}"]
     expect run_command(half).exit_code == 2
   })
 }
@@ -917,7 +920,7 @@ test "options that don't fit a line break after --names, and half are refused" w
 fn list_of_size(size: Int) -> Text {
   count = (size + 1).ceil_div(9)
   letters = size - (count - 1)
-  friends = long_list.split(',').list()
+  friends = longest_names.split(',').list()
   List.filled_by(count, at => "{friends[at][..(letters + at) / count]}").join(",")
 }
 
@@ -930,7 +933,7 @@ fn options_from(words: Str) -> Options? {
 // This tries every length of number with every length of list.
 test "the closing message sets my game, and no line of it does so without my names" {
   (is_tour, seed) = (each(false, true), u32(10.pow(each(0..=9))))
-  for size in 2..=long_list.size {
+  for size in 2..=longest_names.size {
     list = list_of_size(size)
     expect list.size == size
 
@@ -960,7 +963,7 @@ test "the closing line changes its shape only when it would pass the right edge"
 }
 
 test "a friend who uses the closing line's options sees what I saw" with scenarios {
-  command = "{each("", "--tour")} --ride 4294967295 {each("--names ada,JO", longest_names)}"
+  command = "{each("", "--tour")} --ride 4294967295 --names {each("ada,JO", longest_names)}"
   with_game(() => {
     mine = run_command(command).stdout
     options = mine.cut_text("for a friend, use").1 else panic("there's a closing line")

@@ -1,3 +1,7 @@
+// Other modules' tests use these lists too. Every name in the second has eight letters.
+pub const six_names = "Hanna,Jo,Kim,Luis,Marta,Noor"
+pub const longest_names = "Annelies,Bernhard,Clarisse,Dominika,Emmanuel,Florence"
+
 fn called(list: Str) -> Text {
   names = Names.parse(list)
   Rider.all.map(rider => names.of(rider)).join(" ")
@@ -5,7 +9,7 @@ fn called(list: Str) -> Text {
 
 test "names go to the jerseys in order, and the riders left over keep their own" {
   expect Rider.all.map(rider => rider.color).join(" ") == "yellow green purple blue black pink"
-  expect called("Hanna,Jo,Kim,Luis,Marta,Noor") == "Hanna Jo Kim Luis Marta Noor"
+  expect called(six_names) == "Hanna Jo Kim Luis Marta Noor"
   expect called("hANNA,jo") == "Hanna Jo Cor Dot Eli Fay"
   expect called("ZACHARIA") == "Zacharia Bas Cor Dot Eli Fay"
 }

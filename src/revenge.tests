@@ -3,9 +3,7 @@ import ./plate { Plate }
 test "in every revenge the cheat is in the wind, and all six can be seen" {
   cheat = each(Rider.ada, Rider.fay)
   for panel in each(Revenge.all).panels(cheat, Names()) {
-    expect panel.scene.is_exposed(panel.scene.figure(cheat))
-    picture = panel.scene.draw(Names()).print(:plain)
-    expect picture.count("(_)(_)") == 6 and Rider.all.all(rider => picture.contains(rider.title))
+    finish.expect_comeuppance(panel, cheat)
     expect panel.lines.0.char_count() <= 78 and panel.lines.1.char_count() <= 78
   }
 }

@@ -1,3 +1,5 @@
+import ./names { longest_names }
+
 test "the title and each frame are 23 rows, and have no vermilion before the accusation" {
   ride = Ride(u32(each(0..4)))
   for sheet in [title(4_294_967_295, Names())] + first_viewing(ride.spells, ride.frames, Names()) {
@@ -220,8 +222,6 @@ test "the standings say how each stage was called, and nothing of one that wasn'
 }
 
 expect remark(each(0..=12)).char_count() <= 78
-
-const longest_names = "Annelies,Bernhard,Clarisse,Dominika,Emmanuel,Florence"
 
 test "the tally's bars begin in one column, after the longest name, and none is cut short" (
   seed: u32,
