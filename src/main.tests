@@ -1,13 +1,11 @@
 // These tests run the real main on a simulated machine.
 import tasks
 import server/scenarios { HostProcess, run_command, start_command }
-import ./excuses { Excuse }
+import ./games/player { cheat_of, choice, each_ride, offer, printed, second_asking, toured }
 import ./names { longest_names, six_names }
-import ./spectator { Tally }
+import ./spectator
 
-const second_asking = "Type just one name or color: Ada, Bas, Cor, Dot, Eli, Fay."
-
-fn with_game(scene: fn()) { scenarios.run(main, autostart: false, scene) }
+pub fn with_game(scene: fn()) { scenarios.run(main, autostart: false, scene) }
 
 test "a pipe gets no color unless it's asked for" with scenarios {
   with_game(() => {
@@ -159,91 +157,6 @@ test "a ride's number brings it back" with scenarios {
   })
 }
 
-test "only the cheat's name is right" with scenarios {
-  cheat = Ride(7).cheat
-  accused = each(Rider.all)
-  with_game(() => {
-    played = run_command("--ride 7", input: "{accused.title}\n")
-    expect played.exit_code == 0 and played.stdout.contains("It was {cheat.title}.")
-    expect played.stdout.contains("Quite right.") == (accused == cheat)
-    expect played.stdout.contains("Wrong. {accused.title} took") == (accused != cheat)
-  })
-}
-
-test "an unclear answer is asked for again, and no answer is no accusation" with scenarios {
-  with_game(() => {
-    unclear = run_command("--ride 7", input: "\nada or bas\n{Ride(7).cheat.color}").stdout
-    expect unclear.count(second_asking) == 2 and unclear.contains("Quite right.")
-
-    silent = run_command("--ride 7")
-    expect silent.exit_code == 0 and silent.stdout.contains("You name nobody")
-  })
-}
-
-test "a sentence with a name in it is asked for again" with scenarios {
-  with_game(() => {
-    lines = "anyone but Eli\nnot Ada\nAda or E\nit was Eli\nFay\n"
-    output = run_command("--ride 7", input: lines).stdout
-    expect output.contains("Wrong. Fay took") and output.contains("It was Eli.")
-    expect output.count(second_asking) == 4
-  })
-}
-
-test "b could be Bas, blue or black, and is asked for again" with scenarios {
-  with_game(() => {
-    output = run_command("--ride 0", input: "b\nB.\nblue\n").stdout
-    expect output.contains("Quite right. Dot ") and output.count(second_asking) == 2
-  })
-}
-
-test "a name, a color, both or an initial is taken at the first asking" with scenarios {
-  (seed, line) =
-    each((7, "Eli, black"), (7, " ELI! "), (7, "e"), (7, "\u{1b}[Aeli"), (4, "bas"), (4, "green"))
-
-  with_game(() => {
-    output = run_command("--ride {seed}", input: "{line}\n").stdout
-    expect output.contains("Quite right.") and not output.contains(second_asking)
-  })
-}
-
-test "an initial after a cursor key is asked for again" with scenarios {
-  with_game(() => {
-    output = run_command("--ride 7", input: "\u{1b}[Ae\ne\n").stdout
-    expect spectator.answers_to_strays(output) == [second_asking]
-    expect output.contains("Quite right. Eli is shocked, and not at all out of breath.")
-  })
-}
-
-test "if the input ends after unclear lines, nobody is accused" with scenarios {
-  with_game(() => {
-    played = run_command("--ride 7", input: "Eli blue\n\n")
-    expect played.stdout.count(second_asking) == 2 and played.stdout.contains("You name nobody")
-    expect played.stdout.count(" The replay ") == 120 and played.exit_code == 0
-  })
-}
-
-test "nothing is revealed until the player answers" with scenarios {
-  with_game(() => {
-    game = start_command("--ride 7", has_terminal: true)
-    _ = tasks.sleep(1h)
-    expect game.terminal_output().contains("Who skipped their turn?")
-    expect not game.terminal_output().contains("It was")
-    game.type_text("ada\n")
-    expect game.wait_for_exit(5m) == 0 and game.terminal_output().contains("It was")
-  })
-}
-
-test "a line typed during the ride waits, and is read as the answer" with scenarios {
-  with_game(() => {
-    game = start_command("--ride 7", has_terminal: true)
-    _ = tasks.sleep(40s)
-    game.type_text("eli\n")
-    _ = tasks.sleep(29s)
-    expect not game.terminal_output().contains("The verdict")
-    expect game.wait_for_exit(5m) == 0 and game.terminal_output().contains("Quite right.")
-  })
-}
-
 test "a reader that goes away ends the game quietly" with scenarios {
   command = each("", "--tour")
   with_game(() => {
@@ -251,204 +164,6 @@ test "a reader that goes away ends the game quietly" with scenarios {
     game.close_output()
     expect game.wait_for_exit(1m) == 141 and game.stderr() == ""
   })
-}
-
-// The next tests look only at what's printed. These rides end with different revenges.
-fn each_ride() -> u32 { u32(each(7, 999_999, 4_294_967_294)) }
-
-fn printed(seed: u32, answer: Str = "") -> Text {
-  run_command("--ride {seed} --color always", input: answer).stdout
-}
-
-test "a player who only watches the front catches the cheat" with scenarios {
-  seed = each_ride()
-  with_game(() => {
-    viewing = spectator.pages(printed(seed), "The ride")
-    expect viewing.size == 120 and viewing.all(page => page.sightings().size == 6)
-
-    [suspect] = spectator.suspects(viewing) else panic("there should be just one suspect")
-    workers = viewing.flat_map(page => page.sweating_in_front())
-    for rider in Rider.all {
-      if rider != suspect { expect workers.count(worker => worker == rider) >= 14 }
-    }
-
-    expect printed(seed, suspect.color).contains("Quite right. {suspect.title} ")
-  })
-}
-
-test "no vermilion is printed until the player has named somebody" with scenarios {
-  seed = each_ride()
-  with_game(() => {
-    game = start_command("--ride {seed} --color always")
-    game.type_text("who knows\n")
-    _ = tasks.sleep(1h)
-    so_far = game.stdout()
-    expect so_far.contains("Who skipped their turn?") and so_far.contains(second_asking)
-    expect not spectator.has_vermilion(so_far)
-
-    game.type_text("ada\n")
-    expect game.wait_for_exit(1m) == 0 and spectator.has_vermilion(game.stdout())
-  })
-}
-
-test "the replay that's printed is the ride that was printed first" with scenarios {
-  seed = each_ride()
-  with_game(() => {
-    output = printed(seed)
-    first = spectator.pages(output, "The ride")
-    again = spectator.pages(output, "The replay")
-    expect first.size == 120 and again.size == 120
-
-    [cheat] = spectator.suspects(first) else panic("there should be just one suspect")
-    for at, page in first {
-      expect spectator.text(again[at].rows[0]).ends_with(" frame {at + 1} of 120 ")
-      seen = page.sighting(cheat)
-      for y, row in page.picture() {
-        for x, before in row {
-          after = again[at].picture()[y][x]
-          is_cheat = 0 <= x - seen.left < 6 and 0 <= y - seen.top < 3
-          cry_size = seen.cry.map(cry => cry.char_count() + 1) else 0
-          could_be_cry = y == seen.top + 1 and -cry_size <= x - seen.left < 6 + cry_size
-          expect after.glyph == before.glyph
-          if is_cheat { expect after.is_vermilion() }
-          if after != before { expect after.is_vermilion() and (is_cheat or could_be_cry) }
-        }
-      }
-    }
-  })
-}
-
-test "a player who only counts the mishaps is left with more than one suspect" with scenarios {
-  with_game(() => {
-    var mishaps = List<(Rider, Excuse)>()
-    for page in spectator.pages(printed(1), "The ride") {
-      if page.mishap() is some(mishap) { _ = mishaps.push_unique(mishap) }
-    }
-
-    // Any replay shows that a cheat has two.
-    suspects = Rider.all.filter(rider => mishaps.count(mishap => mishap.0 == rider) == 2)
-    expect suspects.size > 1
-  })
-}
-
-test "the first viewing's words say who leads and what has gone wrong, and no more" with scenarios {
-  seed = each_ride()
-  with_game(() => {
-    for page in spectator.pages(printed(seed), "The ride") {
-      (front, trouble) = page.words()
-      [leader] =
-        Rider.all.filter(rider => front.contains(rider.title)) else panic("one rider leads")
-      expect page.sightings().all(other => other.left <= page.sighting(leader).left)
-      expect trouble == match page.mishap() {
-        some((rider, excuse)) => "{rider.title} {excuse.report}"
-        none => ""
-      }
-    }
-  })
-}
-
-test "the replay prints each dodge's caption under it, and clears the honest" with scenarios {
-  seed = each_ride()
-  with_game(() => {
-    output = printed(seed)
-    first = spectator.pages(output, "The ride")
-    [cheat] = spectator.suspects(first) else panic("there should be just one suspect")
-    var dodges = List<Text>()
-    for at, page in spectator.pages(output, "The replay") {
-      (front, trouble) = page.words()
-      (first_front, _) = first[at].words()
-      is_leading = first_front.contains(cheat.title)
-      is_malingering = page.sighting(cheat).cry is not none
-      expect page.captions().map(row => row.any(mark => mark.is_vermilion()))
-        == [is_leading, is_malingering]
-
-      if is_leading {
-        expect front.ends_with(": {cheat.title} leads heroically for the exact length of a barn.")
-        _ = dodges.push_unique(front)
-      } else {
-        expect front == first_front or front.starts_with("{first_front[..3]} gets a barn by luck")
-      }
-
-      match page.mishap() {
-        some((rider, excuse)) if rider == cheat => {
-          expect trouble.ends_with(": {cheat.title} {excuses.as_dodge(excuse)}")
-          _ = dodges.push_unique(trouble)
-        }
-        some((rider, excuse)) => expect trouble == "{rider.title} {excuses.as_truth(excuse)}"
-        none => expect trouble == ""
-      }
-    }
-
-    expect dodges.map(dodge => "{dodge.cut(':').0}") == ["Dodge 1", "Dodge 2", "Dodge 3"]
-  })
-}
-
-test "the reckoning adds up the sweat that was seen" with scenarios {
-  seed = each_ride()
-  with_game(() => {
-    output = printed(seed)
-    viewing = spectator.pages(output, "The ride")
-    sightings = viewing.flat_map(page => page.sightings())
-    [Tally { bars }] = spectator.tallies(output) else panic("there's one")
-    for rider in Rider.all {
-      bar = bars.first_where(bar => bar.starts_with(" {rider.title}")) else panic("each has a bar")
-      sweating = sightings.count(seen => seen.rider == rider and seen.is_sweating)
-      expect bar.count("▇") == viewing.count(page => {
-        page.words().0.contains(rider.title) and page.sighting(rider).is_sweating
-      })
-
-      // A rider who is having a mishap doesn't sweat, so the page can't say about those frames.
-      troubled = sightings.count(seen => seen.rider == rider and seen.cry is not none)
-      expect sweating <= bar.count("▇") + bar.count("░") <= sweating + troubled
-    }
-  })
-}
-
-test "the revenge is taken on the cheat, and the last line has the ride's number" with scenarios {
-  seed = each_ride()
-  with_game(() => {
-    output = printed(seed)
-    [cheat] = spectator.suspects(spectator.pages(output, "The ride")) else panic("there's one")
-    for heading in ["The last kilometer", "The prize-giving"] {
-      pages = spectator.pages(output, heading)
-      expect pages.size > 0
-      for page in pages {
-        branded =
-          page.sightings().filter(seen => page.picture()[seen.top][seen.left].is_vermilion())
-        expect branded.map(seen => seen.rider) == [cheat]
-        (above, below) = page.words()
-        expect above != "" and below != "" and above != below
-        expect Rider.all.filter(rider => "{above} {below}".contains(rider.title)) == [cheat]
-      }
-    }
-
-    expect output.contains(["weathervane", "windbreak", "umbrella"][Int(seed) % 3])
-    expect output.lines().last()?.contains(" --ride {seed} ") == true
-  })
-}
-
-test "the last kilometer is told in three acts, of 8, 10 and 12 panels" with scenarios {
-  with_game(() => {
-    told = spectator.pages(printed(7), "The last kilometer").map(page => page.words())
-    expect told.size == 30
-    expect told[..8].all(
-      words => words.0 == "The other five have had a word. Eli is shown to the front."
-    )
-    expect told[8..18].all(words => words.1 == "Sadly, Eli's old trouble turns out to be catching.")
-    expect told[18..].all(words => words.1 == "Eli is sixth.")
-  })
-}
-
-// The next tests are of a tour.
-const choice = "Type replay, next or stop."
-
-fn cheat_of(stage: Stage) -> Text { Ride.for_stage(7, stage).cheat.title }
-
-// Plays tour 7 with these lines, after which the input ends.
-fn toured(lines: [Text], options: Str = "") -> Text {
-  played = run_command("--tour --ride 7 {options}", input: lines.map(line => "{line}\n").join(""))
-  expect played.exit_code == 0 and played.stderr == ""
-  played.stdout
 }
 
 test "stop goes straight to the standings" with scenarios {
@@ -579,8 +294,6 @@ test "a player who only watches the front catches the cheat of every stage" with
   })
 }
 
-const offer = `Or type "again" for a second look, at half the points.`
-
 test "there's one second look, which halves the points, and replays are free" with scenarios {
   set_time_limit(120s)
   color = each("always", "off")
@@ -645,16 +358,6 @@ test "each stage has its own second look, and no answer changes the stages" with
   })
 }
 
-test "a single ride has no second look" with scenarios {
-  with_game(() => {
-    output = run_command("--ride 7", input: "again\neli\n").stdout
-    expect output.contains("Type a name or a color.\n {second_asking}\n The verdict\n")
-    expect output.replace(" {second_asking}\n", "")
-      == run_command("--ride 7", input: "eli\n").stdout
-    expect not output.contains("Stage") and not output.contains("second look")
-  })
-}
-
 fn expect_whole_verdict(game: HostProcess, stage: Stage) {
   rows = spectator.screen(game).filter(row => row != "")
   top = rows.find_last_where(row => row.starts_with(" The verdict ")) else panic("it's off the top")
@@ -704,7 +407,6 @@ test "the verdict is on the screen after a replay, and after any stray lines" wi
   })
 }
 
-// The rest are tests of --names.
 test "with new names, the pictures differ only in the jerseys" with scenarios {
   set_time_limit(120s)
   with_game(() => {
