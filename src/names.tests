@@ -2,6 +2,14 @@
 pub const six_names = "Hanna,Jo,Kim,Luis,Marta,Noor"
 pub const longest_names = "Annelies,Bernhard,Clarisse,Dominika,Emmanuel,Florence"
 
+// A list of names that's this long, counting its commas.
+pub fn list_of_size(size: Int) -> Text {
+  count = (size + 1).ceil_div(9)
+  letters = size - (count - 1)
+  friends = longest_names.split(',').list()
+  List.filled_by(count, at => "{friends[at][..(letters + at) / count]}").join(",")
+}
+
 fn called(list: Str) -> Text {
   names = Names.parse(list)
   Rider.all.map(rider => names.of(rider)).join(" ")

@@ -1,4 +1,4 @@
-import ./names { longest_names }
+import ./names { list_of_size, longest_names }
 
 test "the title and each frame are 23 rows, and have no vermilion before the accusation" {
   ride = Ride(u32(each(0..4)))
@@ -249,4 +249,13 @@ test "the longest names fit in the question, the verdicts and the standings" {
   card.record(Outcome { stage: :first, cheat: :eli, accused: :ada, looked_twice: true })
   expect lines_of(standings(7, card, names))[2]
     == " Stage 1: Emmanuel cheated. You looked twice and accused Annelies, for 0 points."
+}
+
+test "the closing line changes its shape only when it would pass the right edge" {
+  (size, after_use, after_names) =
+    each((15, " ", " "), (16, "\n ", " "), (50, "\n ", " "), (51, " ", "\n "))
+  list = list_of_size(size)
+  printed = standings(999_999, Scorecard(), Names.parse(list)).block.print(:plain)
+  expect printed.cut_text("for a friend, use").1
+    == "{after_use}--tour --ride 999999 --names{after_names}{list}\n"
 }
