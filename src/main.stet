@@ -149,16 +149,16 @@ fn play(press: Press, seed: u32, names: Names) {
   verdict = accusation.judge(accused, ride.cheat)
   press.print([show.verdict(ride, verdict, names)])
   press.print(show.replay(ride, names))
-  press.print([show.reckoning(ride, names)])
+  press.print([show.tally(ride, names)])
   print_finish(press, seed, ride, names)
-  press.print([show.colophon(seed, names)])
+  press.print([show.closing_line(seed, names)])
 }
 
 fn print_finish(press: Press, seed: u32, ride: Ride, names: Names) {
   last_kilometer = finish.last_kilometer(ride, names)
-  press.print(show.epilogue("The last kilometer", last_kilometer, ride.cheat, names))
+  press.print(show.finish_panels("The last kilometer", last_kilometer, ride.cheat, names))
   prize_giving = revenge.for_ride(seed).panels(ride.cheat, names)
-  press.print(show.epilogue("The prize-giving", prize_giving, ride.cheat, names))
+  press.print(show.finish_panels("The prize-giving", prize_giving, ride.cheat, names))
 }
 
 fn play_tour(press: Press, seed: u32, names: Names) {
@@ -262,7 +262,7 @@ fn hear_choice(
       some(:stop) => return false
       some(:replay) => {
         press.print(show.replay(ride, names, stage))
-        press.print([show.reckoning(ride, names)])
+        press.print([show.tally(ride, names)])
         spare_rows = 0
       }
       none => spare_rows -= echoed_rows(line)

@@ -127,7 +127,7 @@ test "the closing message sets my game, and no line of it does so without my nam
     sheet = if is_tour {
       show.standings(seed, Scorecard(), names)
     } else {
-      show.colophon(seed, names)
+      show.closing_line(seed, names)
     }
 
     message = sheet.block.print(:plain).cut_text("To set this").1 else panic("it's there")

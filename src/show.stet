@@ -222,7 +222,7 @@ pub fn replay(outing: Ride, names: Names, stage: Stage? = none) -> List<Sheet> {
 }
 
 // A bar for each rider, with a column for each frame that they spent in the wind.
-pub fn reckoning(outing: Ride, names: Names) -> Sheet {
+pub fn tally(outing: Ride, names: Names) -> Sheet {
   var bars = Plate(Rider.all.size + 2)
   longest = Rider.all.map(rider => names.of(rider).size).max() else panic("there are six riders")
   for place, rider in Rider.all.sorted_by(rider => -ride.frames_in_wind(outing.frames, rider)) {
@@ -243,7 +243,8 @@ pub fn reckoning(outing: Ride, names: Names) -> Sheet {
   Sheet { block: framed("Frames spent in the wind", bars), beats: 12 }
 }
 
-pub fn epilogue(name: Str, panels: [Panel], cheat: Rider, names: Names) -> List<Sheet> {
+// The finish is shown in two parts, the last kilometer and the prize-giving, and `name` says which.
+pub fn finish_panels(name: Str, panels: [Panel], cheat: Rider, names: Names) -> List<Sheet> {
   panels.map(panel => {
     var block = framed(name, panel.scene.draw_exposing(cheat, names))
     block.add_line(panel.lines.0)
@@ -252,7 +253,7 @@ pub fn epilogue(name: Str, panels: [Panel], cheat: Rider, names: Names) -> List<
   })
 }
 
-pub fn colophon(seed: u32, names: Names) -> Sheet {
+pub fn closing_line(seed: u32, names: Names) -> Sheet {
   var block = Plate(0)
   add_closing_line(edit block, "ride", "--ride {seed}", names)
   Sheet { block, beats: 0 }

@@ -40,9 +40,9 @@ test "without color, the replay fills in the cheat's wheels" {
   }
 }
 
-test "the reckoning has the cheat last, with no time at the front" (seed: u32) {
+test "the tally has the cheat last, with no time at the front" (seed: u32) {
   outing = Ride(seed)
-  bars = reckoning(outing, Names()).block.print(:plain).lines()[2..8]
+  bars = tally(outing, Names()).block.print(:plain).lines()[2..8]
   expect bars[5].starts_with(" {outing.cheat.title}") and not bars[5].contains("▇")
   for bar in bars {
     expect bar.words().last()?.to_int() == bar.count("▇") + bar.count("░")
@@ -132,8 +132,8 @@ test "typing the letters on a jersey never accuses a different rider" (friends: 
   }
 }
 
-test "the reckoning has only the cheat in vermilion" {
-  rows = reckoning(Ride(u32(each(0..4))), Names()).block.rows[2..8]
+test "the tally has only the cheat in vermilion" {
+  rows = tally(Ride(u32(each(0..4))), Names()).block.rows[2..8]
   expect rows.map(row => row[1].ground == :vermilion) == [false, false, false, false, false, true]
 }
 
@@ -229,7 +229,7 @@ test "the tally's bars begin in one column, after the longest name, and none is 
 ) {
   (list, column) = each((longest_names, 11), ("Hanna,Jo", 8), ("Jo", 6))
   (outing, names) = (Ride.for_stage(seed, stage), Names.parse(list))
-  bars = lines_of(reckoning(outing, names)).map(bar => bar.replace("░", "▇"))
+  bars = lines_of(tally(outing, names)).map(bar => bar.replace("░", "▇"))
   for rider in Rider.all {
     total = ride.frames_in_wind(outing.frames, rider)
     expect bars.has(" {names.of(rider)}".pad_end(column) + "{"▇".repeat(total)} {total}")

@@ -130,7 +130,7 @@ test "the replay prints each dodge's caption under it, and clears the honest" wi
   })
 }
 
-test "the reckoning adds up the sweat that was seen" with scenarios {
+test "the tally adds up the sweat that was seen" with scenarios {
   seed = each_ride()
   with_game(() => {
     output = printed(seed)
