@@ -76,15 +76,21 @@ pub fn Plate.add_line(edit self, text: Str, ink: Ink = :black, ground: Ink = :pa
   @write(1, @rows.size - 1, text, ink, ground)
 }
 
-// Adds both parts as one line if they fit, and otherwise as two.
-pub fn Plate.add_folded(edit self, start: Str, end: Str, ink: Ink = :black, ground: Ink = :paper) {
+// Returns a plate of just this line.
+pub fn of_line(text: Str, ink: Ink = :black, ground: Ink = :paper) -> Plate {
+  var block = Plate(0)
+  block.add_line(text, ink, ground)
+  block
+}
+
+// Returns a plate with both parts as one line if they fit, and otherwise as two.
+pub fn folded(start: Str, end: Str, ink: Ink = :black, ground: Ink = :paper) -> Plate {
   whole = "{start} {end}"
-  if fits_line(whole) {
-    @add_line(whole, ink, ground)
-  } else {
-    @add_line(start, ink, ground)
-    @add_line(end, ink, ground)
-  }
+  if fits_line(whole) { return of_line(whole, ink, ground) }
+
+  var block = of_line(start, ink, ground)
+  block.add_line(end, ink, ground)
+  block
 }
 
 pub fn Plate.add_plate(edit self, below: Plate) {

@@ -23,7 +23,5 @@ test "without color, a cell prints its plain glyph" {
 test "a line is folded only when it would pass the right edge" {
   (size, gap) = each((39, " "), (40, "\n "))
   (start, end) = ("a".repeat(39), "b".repeat(size))
-  var block = Plate(0)
-  block.add_folded(start, end)
-  expect block.print(:plain) == " {start}{gap}{end}\n"
+  expect folded(start, end).print(:plain) == " {start}{gap}{end}\n"
 }

@@ -13,13 +13,21 @@ import ./score { Outcome, Scorecard }
 import ./stage { Stage }
 import ./wind { Obstacle }
 
+// A sheet may have all of a terminal's rows but the one that the cursor takes.
+const screen_rows = 24
+const sheet_rows = screen_rows - 1
+
+// A heading is one row, with a margin of one column at each end.
+const heading_rows = 1
+const heading_width = plate.width - 2
+
 // `beats` is how many frames' time the sheet is left to be looked at.
 pub type Sheet { pub readonly block: Plate, pub readonly beats: Int = 1 }
   // It fits a terminal of 80 by 24, in which the cursor takes a row.
   claim plate.width <= 80 and @block.rows.size + 1 <= 24
 
 // How many more rows can follow it before its top leaves such a terminal.
-pub fn Sheet.spare_rows(self) -> Int { 23 - @block.rows.size }
+pub fn Sheet.spare_rows(self) -> Int { sheet_rows - @block.rows.size }
 
 pub spec fn Sheet.has_no_vermilion(self) -> Bool { @block.lacks(:vermilion) }
 
@@ -28,8 +36,7 @@ pub fn framed(heading: Str, picture: Plate) -> Plate {
   claim result.rows.size == picture.rows.size + 1
   claim if picture.lacks(:vermilion) { result.lacks(:vermilion) }
 
-  var block = Plate(0)
-  block.add_line(heading, :paper, :black)
+  var block = plate.of_line(heading, :paper, :black)
   block.add_plate(picture)
   block
 }
@@ -37,31 +44,42 @@ pub fn framed(heading: Str, picture: Plate) -> Plate {
 pub fn title(seed: u32, names: Names) -> Sheet {
   claim result.has_no_vermilion()
 
-  var block = framed("Ride {seed}", signboard(10))
-  block.add_line("")
-  block.add_line("Six riders share the work in a gale. Whoever is in front takes the wind, and")
-  block.add_line("the rest shelter in the bare paper behind. One of them is a cheat.")
-  block.add_line("")
-  block.add_line("Honest riders have mishaps too, so never mind the excuses. You have one")
-  block.add_line("minute to notice who is never seen sweating at the front.")
-  block.add_plate(lineup(names))
-  Sheet { block, beats: 20 }
+  rules: List<Text> = [
+    "Six riders share the work in a gale. Whoever is in front takes the wind, and",
+    "the rest shelter in the bare paper behind. One of them is a cheat.",
+    "",
+    "Honest riders have mishaps too, so never mind the excuses. You have one",
+    "minute to notice who is never seen sweating at the front.",
+  ]
+
+  title_page("Ride {seed}", rules, names)
 }
 
 pub fn stage_title(seed: u32, stage: Stage, names: Names) -> Sheet {
   claim result.has_no_vermilion()
 
-  var block = framed("Tour {seed}, {stage.label()}: {stage.title}", signboard(9))
-  block.add_line("")
-  block.add_line("Six riders share the work in a gale. Whoever is in front takes the wind, and")
-  block.add_line("the rest shelter in the bare paper behind. Each stage draws its cheat afresh.")
-  block.add_line("Notice who is never seen sweating at the front.")
-  block.add_line("")
-  block.add_line(
-    "{stage.stake} points are at stake. For a second look, type \"again\" at the question."
-  )
-  block.add_line("You get one a stage, and it halves the points.")
-  block.add_plate(lineup(names))
+  rules: List<Text> = [
+    "Six riders share the work in a gale. Whoever is in front takes the wind, and",
+    "the rest shelter in the bare paper behind. Each stage draws its cheat afresh.",
+    "Notice who is never seen sweating at the front.",
+    "",
+    "{stage.stake} points are at stake. For a second look, type \"again\" at the question.",
+    "You get one a stage, and it halves the points.",
+  ]
+
+  title_page("Tour {seed}, {stage.label()}: {stage.title}", rules, names)
+}
+
+// A title fills the screen as a frame does, so its signboard takes whatever rows are left.
+fn title_page(name: Str, rules: [Text], names: Names) -> Sheet {
+  claim result.has_no_vermilion()
+
+  var below = Plate(1)
+  for line in rules { below.add_line(line) }
+  below.add_plate(lineup(names))
+
+  var block = framed(name, signboard(sheet_rows - heading_rows - below.rows.size))
+  block.add_plate(below)
   Sheet { block, beats: 20 }
 }
 
@@ -114,41 +132,46 @@ pub fn first_viewing(
   })
 }
 
-const second_look = `Or type "again" for a second look, at half the points.`
-
 pub fn question(names: Names, offers_look: Bool = false) -> Sheet {
   claim result.has_no_vermilion()
 
   var block = framed("One kilometer to go", lineup(names))
   block.add_line("Who skipped their turn? Type a name or a color.")
-  if offers_look { block.add_line(second_look) }
-  Sheet { block, beats: 0 }
+  prompt(block, offers_look)
 }
 
 pub fn question_again(names: Names, offers_look: Bool = false) -> Sheet {
   claim result.has_no_vermilion()
 
-  var block = Plate(0)
   listed = Rider.all.map(rider => names.of(rider)).join(", ")
-  block.add_folded("Type just one name or color:", "{listed}.")
-  if offers_look { block.add_line(second_look) }
-  Sheet { block, beats: 0 }
+  prompt(plate.folded("Type just one name or color:", "{listed}."), offers_look)
 }
 
 pub fn which_jersey(name: Str, offers_look: Bool) -> Sheet {
   claim result.has_no_vermilion()
 
-  var block = Plate(0)
-  block.add_line("More than one jersey reads \"{name}\". Type that rider's color.")
-  if offers_look { block.add_line(second_look) }
-  Sheet { block, beats: 0 }
+  prompt(
+    plate.of_line("More than one jersey reads \"{name}\". Type that rider's color."),
+    offers_look,
+  )
 }
 
 pub fn no_third_look() -> Sheet {
   claim result.has_no_vermilion()
 
-  var block = Plate(0)
-  block.add_line("You've had your second look.")
+  prompt(plate.of_line("You've had your second look."))
+}
+
+pub fn choice() -> Sheet { prompt(plate.of_line("Type replay, next or stop.")) }
+
+// A sheet that asks the player to type. It has no beats, since the game waits for their line.
+fn prompt(take block: Plate, offers_look: Bool = false) -> Sheet {
+  proved require block.rows.size < sheet_rows  // There's room for the offer.
+
+  if offers_look {
+    block.add_line(`Or type "again" for a second look, at half the points.`)
+  }
+
   Sheet { block, beats: 0 }
 }
 
@@ -191,13 +214,7 @@ pub fn stage_verdict(outing: Ride, outcome: Outcome, names: Names) -> Sheet {
 
   block.add_line("")
   block.add_plate(choice().block)
-  Sheet { block, beats: 0 }
-}
-
-pub fn choice() -> Sheet {
-  var block = Plate(0)
-  block.add_line("Type replay, next or stop.")
-  Sheet { block, beats: 0 }
+  prompt(block)
 }
 
 fn points(outcome: Outcome) -> Text { outcome.points().with_noun("point", "points") }
@@ -254,20 +271,18 @@ pub fn finish_panels(name: Str, panels: [Panel], cheat: Rider, names: Names) -> 
 }
 
 pub fn closing_line(seed: u32, names: Names) -> Sheet {
-  var block = Plate(0)
-  add_closing_line(edit block, "ride", "--ride {seed}", names)
-  Sheet { block, beats: 0 }
+  Sheet { block: closing_words("ride", "--ride {seed}", names), beats: 0 }
 }
 
-// It never breaks just before --names, where the first line would look complete.
-fn add_closing_line(edit block: Plate, game: Str, options: Str, names: Names) {
+// They never break just before --names, where the first line would look complete.
+fn closing_words(game: Str, options: Str, names: Names) -> Plate {
   words = "To set this {game} for a friend, use"
   list = names.list()
   all_options = if list.is_empty() { options } else { "{options} --names {list}" }
   if plate.fits_line(all_options) {
-    block.add_folded(words, all_options, :paper, :black)
+    plate.folded(words, all_options, :paper, :black)
   } else {
-    block.add_folded("{words} {options} --names", list, :paper, :black)
+    plate.folded("{words} {options} --names", list, :paper, :black)
   }
 }
 
@@ -282,7 +297,7 @@ pub fn standings(seed: u32, card: Scorecard, names: Names) -> Sheet {
   block.add_line("Total: {card.total()} of {score.perfect}")
   block.add_line(remark(card.total()))
   block.add_line("")
-  add_closing_line(edit block, "tour", "--tour --ride {seed}", names)
+  block.add_plate(closing_words("tour", "--tour --ride {seed}", names))
   Sheet { block, beats: 0 }
 }
 
@@ -300,9 +315,13 @@ table remark(total: Int) -> Str {
   else   => "Nothing gets past you. You will not be invited back."
 }
 
-fn with_stage(name: Str, stage: Stage?) -> Text { name.pad_end(33) + (stage?.label() else "") }
+// The name is at the left of a heading, and any stage is in its middle.
+fn with_stage(name: Str, stage: Stage?) -> Text {
+  label = stage?.label() else ""
+  name.pad_end((heading_width - label.size) / 2) + label
+}
 
 fn heading(name: Str, stage: Stage?, frame: Frame, count: Int) -> Text {
   number = "frame {frame.scene.frame + 1} of {count}"
-  with_stage(name, stage).pad_end(plate.width - 2 - number.size) + number
+  with_stage(name, stage).pad_end(heading_width - number.size) + number
 }
