@@ -63,7 +63,7 @@ fn commentary_with_double(
   barns: Int,
 ) -> List<(Text, Text)> {
   var rng = random.new(seed)
-  spells = rota.deal_with_double(edit rng, cheat, double, barns)
+  spells = rota.deal(edit rng, cheat, double, barns)
   film.shoot(edit rng, spells).map(frame => commentary(spells, frame, Names()))
 }
 

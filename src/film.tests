@@ -4,12 +4,8 @@ import ./stage { Stage }
 
 fn filmed(seed: u32, cheat: Rider, stage: Stage) -> (List<Spell>, List<Frame>) {
   var rng = random.new(seed)
-  spells = if stage == :first {
-    rota.deal(edit rng, cheat)
-  } else {
-    rota.deal_with_double(edit rng, cheat, if cheat == :ada { :bas } else { :ada }, stage.barns)
-  }
-
+  double: Rider? = if stage == :first { none } else if cheat == :ada { :bas } else { :ada }
+  spells = rota.deal(edit rng, cheat, double, stage.barns)
   frames = shoot(edit rng, spells)
   (spells, frames)
 }

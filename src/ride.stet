@@ -1,5 +1,5 @@
 // A whole ride, which can't exist unless it's a fair puzzle.
-import random
+import random { Rng }
 import ./captions
 import ./film { Frame }
 import ./riders { Rider }
@@ -33,16 +33,11 @@ pub type Ride {
     rider != @cheat and rota.mishaps(@spells, rider) == rota.mishaps(@spells, @cheat)
   }
 
-// The same seed always gives the same ride.
+// The same seed always gives the same ride. It's dealt as a tour's first stage is.
 pub fn Ride.new(seed: u32) -> Ride {
   var rng = random.new(seed)
   cheat = Rider.all[rng.below(Rider.all.size)]
-  spells = rota.deal(edit rng, cheat)
-  frames = film.shoot(edit rng, spells)
-
-  // The rota only intends who takes the wind. This measures it in the scenes that will be printed.
-  if not is_fair(frames, cheat) { panic("the rota dealt an unfair ride") }
-  Ride { cheat, spells, frames }
+  deal_and_film(edit rng, :first, cheat, double: none)
 }
 
 // A tour's first stage is the ride with the same number. Each of the others has random numbers of
@@ -57,10 +52,17 @@ pub fn Ride.for_stage(seed: u32, stage: Stage) -> Ride {
   if stage == :first { return Ride(seed) }
   var rng = random.stream(seed, stage.number)
   [cheat, double] = rng.sample(Rider.all, 2) else panic("there are six riders")
-  spells = rota.deal_with_double(edit rng, cheat, double, stage.barns)
+  deal_and_film(edit rng, stage, cheat, double)
+}
+
+fn deal_and_film(edit rng: Rng, stage: Stage, cheat: Rider, double: Rider?) -> Ride {
+  spells = rota.deal(edit rng, cheat, double, stage.barns)
   frames = film.shoot(edit rng, spells)
+
+  // The rota only intends who takes the wind. This measures it in the scenes that will be printed.
   if not is_fair(frames, cheat) { panic("the rota dealt an unfair ride") }
-  if captions.mentions(spells, double) != captions.mentions(spells, cheat) {
+  if double is some(rider)
+      and captions.mentions(spells, rider) != captions.mentions(spells, cheat) {
     panic("the captions tell the cheat from the double")
   }
 

@@ -1,11 +1,11 @@
 // Deals out who leads when, and what gets in the way.
 //
-// Each rider's turn comes three times. The cheat gets out of all three, twice by a mishap and once
-// behind a barn. By pure luck, four honest riders each get out of one in just the same ways, so no
-// single incident proves anything.
+// Each rider's turn comes three times. The cheat gets out of all three, behind a barn or by a
+// mishap. By pure luck, some honest riders each get out of one in just the same ways, so no single
+// incident proves anything.
 //
-// In a tour's later stages the cheat has more barns, and a double. The two are dealt as if both
-// were cheats, and then the double's barns are taken away.
+// In a tour's later stages the cheat has a double. The two are dealt as if both were cheats, and
+// then the double's barns are taken away.
 import random { Rng }
 import ./excuses { Excuse }
 import ./riders { Rider }
@@ -41,72 +41,60 @@ type Fate = ridden | behind_barn | skipped
 // `bends` has the first and the last spell in which each bend may come.
 data Plot { suspects: List<Rider>, dodges: List<Fate>, luck: List<Fate>, bends: List<(Int, Int)> }
 
-pub fn deal(edit rng: Rng, cheat: Rider) -> List<Spell> {
+fn Plot.new(cheat: Rider, double: Rider?, barns: Int) -> Plot {
+  suspects = Rider.all.filter(rider => rider == cheat or rider == double)
+  dodges = List.filled(barns, Fate.behind_barn) + List.filled(laps - barns, Fate.skipped)
+  if double is none {
+    luck: List<Fate> = [:behind_barn, :skipped, :skipped, :skipped, :ridden]
+    Plot { suspects, dodges, luck, bends: [(2, 4), (8, 10)] }
+  } else {
+    // With less choice of bends than this, some orders would leave them no room among the barns.
+    luck: List<Fate> = [:behind_barn, :skipped, :skipped, :ridden]
+    Plot { suspects, dodges, luck, bends: [(1, 5), (8, 12)] }
+  }
+}
+
+// The cheat takes `barns` turns behind a barn, and skips the rest. If the cheat and a double
+// changed roles, nothing would be dealt differently but where the barns stand.
+//
+// A ride's number has to keep its ride, so what's drawn from `rng`, and in what order, mustn't
+// change.
+pub fn deal(edit rng: Rng, cheat: Rider, double: Rider?, barns: Int) -> List<Spell> {
+  require double != cheat
   claim any rider: Rider {
     rider != cheat and mishaps(result, rider) == mishaps(result, cheat)
   }
 
   // The order is dealt only once, so that the cheat is as likely to start in any place.
-  order = shuffled(edit rng, Rider.all)
+  order = starting_order(edit rng, cheat, double)
+  plot = Plot(cheat, double, barns)
   loop {
-    if try_deal(edit rng, order, cheat) is some(spells) { return spells }
+    drafted = draft(edit rng, order, plot) else continue
+
+    // Each suspect needs room for barns, or a bend just after a surge would clear the double.
+    has_room = plot.suspects.all(suspect => has_room_for_barns(with_cheat(drafted, plot, suspect)))
+    if not has_room { continue }
+
+    spells = with_cheat(drafted, plot, cheat)
+    if has_red_herring(spells, cheat) { return spells }
   }
 }
 
-fn try_deal(edit rng: Rng, order: [Rider], cheat: Rider) -> List<Spell>? {
-  claim if result is some(dealt) {
-    any rider: Rider {
-      rider != cheat and mishaps(dealt, rider) == mishaps(dealt, cheat)
-    }
-  }
-
-  plot = Plot {
-    suspects: [cheat],
-    dodges: [:behind_barn, :skipped, :skipped],
-    luck: [:behind_barn, :skipped, :skipped, :skipped, :ridden],
-    bends: [(2, 4), (8, 10)],
-  }
-
-  spells = try draft(edit rng, order, plot)
-  if has_room_for_barns(spells) and has_red_herring(spells, cheat) { spells } else { none }
-}
-
-// The cheat takes this many turns behind a barn, and skips the rest. If the cheat and the double
-// changed roles, nothing would be dealt differently but where the barns stand.
-pub fn deal_with_double(edit rng: Rng, cheat: Rider, double: Rider, barns: Int) -> List<Spell> {
-  require cheat != double
-
-  plot = Plot {
-    suspects: Rider.all.filter(rider => rider == cheat or rider == double),
-    dodges: List.filled(barns, Fate.behind_barn) + List.filled(laps - barns, Fate.skipped),
-    luck: [:behind_barn, :skipped, :skipped, :ridden],
-    // With less choice than this, some orders would leave no room for the bends among the barns.
-    bends: [(1, 5), (8, 12)],
-  }
-
-  order = order_with_double(edit rng, cheat, double)
-  loop {
-    both = draft(edit rng, order, plot) else continue
-    spells = with_decoys(both, double)
-
-    // Both need room for barns, or a bend just after a surge would clear the double.
-    if has_room_for_barns(spells) and has_room_for_barns(with_decoys(both, cheat)) { return spells }
-  }
-}
-
-// The two are never half a lap apart. Everyone else would ride next to one of them, which can leave
-// no room for an honest rider's barn.
-fn order_with_double(edit rng: Rng, cheat: Rider, double: Rider) -> List<Rider> {
+// The cheat and a double are never half a lap apart. Everyone else would ride next to one of them,
+// which can leave no room for an honest rider's barn.
+fn starting_order(edit rng: Rng, cheat: Rider, double: Rider?) -> List<Rider> {
   loop {
     order = shuffled(edit rng, Rider.all)
-    if order.find(cheat) != rotated(order, rider_count / 2).find(double) { return order }
+    place = order.find(cheat) else panic("the cheat is in the line")
+    if order[(place + rider_count / 2) % rider_count] != double { return order }
   }
 }
 
-// Takes away this rider's barns.
-fn with_decoys(spells: [Spell], rider: Rider) -> List<Spell> {
-  spells.map(spell => {
-    if spell.leader() == rider { Spell { ..spell, stretch: :open, is_decoy: true } } else { spell }
+// Makes this suspect the cheat, by turning any other suspect's barns into decoys.
+fn with_cheat(drafted: [Spell], plot: Plot, cheat: Rider) -> List<Spell> {
+  drafted.map(spell => {
+    is_double = spell.leader() != cheat and plot.suspects.has(spell.leader())
+    if is_double { Spell { ..spell, stretch: :open, is_decoy: true } } else { spell }
   })
 }
 

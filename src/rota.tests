@@ -1,6 +1,8 @@
+import ./stage { Stage }
+
 fn dealt(seed: u32, cheat: Rider) -> List<Spell> {
   var rng = random.new(seed)
-  deal(edit rng, cheat)
+  deal(edit rng, cheat, none, Stage.first.barns)
 }
 
 test "the front passes to the next in line, or past one who has a mishap" (
@@ -112,7 +114,7 @@ test "a barn is never followed at once by a bend or by the other barn" (seed: u3
 // Ada cheats, and Bas is the double.
 fn doubled(seed: u32, barns: Int) -> List<Spell> {
   var rng = random.new(seed)
-  deal_with_double(edit rng, :ada, :bas, barns)
+  deal(edit rng, :ada, :bas, barns)
 }
 
 test "a double takes as many turns as the cheat, but in the open" (seed: u32) {
