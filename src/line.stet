@@ -6,7 +6,7 @@ import ./wind { Tilt }
 pub const changeover_frames = 4
 
 const lane_rows = 3
-const columns_apart = 8
+pub const columns_apart = 8
 pub const front_x = middle_x + 5 * columns_apart / 2
 
 // Returns the riders in a line along the wind, with the first of them at the exposed end.
@@ -26,19 +26,24 @@ pub fn following(order: [Rider], route: Road, frame: Int) -> List<Figure> {
   })
 }
 
+// How many places a retiring rider still has to drop back, at each step of a changeover.
+const places_to_drop: [Int; changeover_frames] = [4, 2, 1, 0]
+
 // Returns the line `step` frames into a changeover. `order` is the new one, whose last `retiring`
 // riders are drifting back to their places, along the windward side of the rest.
 pub fn changing(order: [Rider], retiring: Int, step: Int, tilt: Tilt) -> List<Figure> {
   require 1 <= retiring <= 2, 0 <= step < changeover_frames
 
+  // At the first step, the line has moved only halfway up into the places that were left.
+  halves_behind = if step == 0 { retiring } else { 0 }
   middle = middle_row(tilt)
   List.filled_by(order.size, place => {
-    from_back = order.size - 1 - place
-    if from_back >= retiring {
-      in_line(order[place], 2 * place + if step == 0 { retiring } else { 0 }, tilt, middle)
+    if place < order.size - retiring {
+      in_line(order[place], 2 * place + halves_behind, tilt, middle)
     } else {
-      last_halves = if step == 0 { 2 + retiring } else { 4 + 2 * step }
-      beside = in_line(order[place], last_halves - 2 * from_back, tilt, middle)
+      // A retiring rider is level with this place in the line, and one lane to windward of it.
+      level_with = place - places_to_drop[step]
+      beside = in_line(order[place], 2 * level_with + halves_behind, tilt, middle)
       Figure { ..beside, y: beside.y - lane_rows * tilt.sign() }
     }
   })
