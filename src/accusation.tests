@@ -1,13 +1,13 @@
-import ./names { six_names }
+import ./names { own_name, six_names }
 
 test "a rider is accused by name or color, whatever the capitals and punctuation" {
   rider = each(Rider.all)
   line = each(
-    "{rider.title}",
-    "  {rider.title.upper_ascii()} ",
+    "{own_name(rider)}",
+    "  {own_name(rider).upper_ascii()} ",
     "{rider.color}",
-    "{rider.title}, {rider.color}",
-    "{rider.title}! {rider.title}!",
+    "{own_name(rider)}, {rider.color}",
+    "{own_name(rider)}! {own_name(rider)}!",
   )
 
   expect read(line, Names()) == :accuses(rider)
@@ -16,9 +16,9 @@ test "a rider is accused by name or color, whatever the capitals and punctuation
 test "a sentence accuses nobody, however friendly" {
   rider = each(Rider.all)
   line = each(
-    "J'accuse {rider.title}! What a cheat.",
+    "J'accuse {own_name(rider)}! What a cheat.",
     "it’s {rider.name}, in {rider.color}",
-    "{rider.title}’s the cheat",
+    "{own_name(rider)}’s the cheat",
   )
 
   expect read(line, Names()) == :stray
@@ -58,7 +58,7 @@ type Word = name(Rider) | color(Rider) | other
 
 fn spelled(word: Word, other: Str) -> Text {
   match word {
-    :name(rider) => rider.title
+    :name(rider) => own_name(rider)
     :color(rider) => rider.color
     :other => other
   }
@@ -95,7 +95,7 @@ test "nobody is accused by a line with anything else in its words" (
   first: Stray,
   more: List<Stray>,
 ) {
-  named = each("{rider.title}", "{rider.color}", "{rider.title}, {rider.color}")
+  named = each("{own_name(rider)}", "{rider.color}", "{own_name(rider)}, {rider.color}")
   gap = each("", " ", ", ", "’", "\u{1b}[D")
   strays = ([first] + more).flat_map(stray => stray.bytes())
   if strays.utf8() is some(word) and (word == rider.name or word == rider.color) { return }
@@ -148,7 +148,7 @@ test "keys pressed before or after any word don't change who is accused" (
 test "any key, even Escape itself, keeps two names apart and accuses nobody alone" {
   key = "\u{1b}{each(Keystroke.all.map(key => "{key.code}") + [""])}"
   rider = each(Rider.all)
-  name = each("{rider.title}", "{rider.name}", "{rider.color}")
+  name = each("{own_name(rider)}", "{rider.name}", "{rider.color}")
   expect read(key, Names()) == :stray
   expect read("{key}{name}", Names()) == :accuses(rider)
   expect (read("Dot{key}{name}", Names()) == :stray) == (rider != :dot)

@@ -1,4 +1,5 @@
 import random
+import ./names { own_name }
 import ./ride { Ride }
 import ./stage { Stage }
 
@@ -6,9 +7,9 @@ test "the commentary names the leader, and whoever is crying out" (seed: u32, st
   ride = Ride.for_stage(seed, stage)
   for frame in ride.frames {
     (front, trouble) = commentary(ride.spells, frame, Names())
-    expect front.contains(frame.leader().rider.title)
+    expect front.contains(own_name(frame.leader().rider))
     match frame.scene.figures.first_where(figure => figure.cry is not none) {
-      some(figure) => expect trouble.starts_with(figure.rider.title)
+      some(figure) => expect trouble.starts_with(own_name(figure.rider))
       none => expect trouble == ""
     }
 
@@ -33,7 +34,7 @@ test "the replay captions the cheat's three dodges in order, and nobody else's" 
 
   expect dodges.size == 3
   for i, text in dodges {
-    expect text.starts_with("Dodge {i + 1}: {ride.cheat.title} ")
+    expect text.starts_with("Dodge {i + 1}: {own_name(ride.cheat)} ")
   }
 }
 
@@ -51,7 +52,7 @@ test "the commentary has the same words for the cheat's barn as for the lucky on
   for frame in ride.frames {
     if ride.spells[frame.spell].stretch == :barn {
       expect commentary(ride.spells, frame, Names()).0
-        == "{frame.leader().rider.title} surges heroically to the front."
+        == "{own_name(frame.leader().rider)} surges heroically to the front."
     }
   }
 }
@@ -83,12 +84,12 @@ fn counted(lines: [(Text, Text)], rider: Rider) -> Mentions {
   var fronts = lines.map(pair => pair.0), troubles = lines.map(pair => pair.1)
   fronts.dedup()
   troubles.dedup()
-  own = fronts.filter(front => front.contains(rider.title))
+  own = fronts.filter(front => front.contains(own_name(rider)))
   Mentions {
-    turns: own.count(front => front.starts_with(rider.title)),
+    turns: own.count(front => front.starts_with(own_name(rider))),
     surges: own.count(front => front.contains("heroically")),
     bends: own.count(front => front.starts_with("The road bends")),
-    mishaps: troubles.count(trouble => trouble.starts_with(rider.title)),
+    mishaps: troubles.count(trouble => trouble.starts_with(own_name(rider))),
   }
 }
 

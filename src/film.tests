@@ -1,4 +1,4 @@
-import ./names { Names }
+import ./names { Names, own_name }
 import ./riders { Rider }
 import ./stage { Stage }
 
@@ -72,7 +72,7 @@ test "each mishap is seen for eight frames, and its cry hides nobody" {
     for frame in shown {
       picture = frame.scene.draw(Names()).print(:plain)
       expect picture.contains(mishap.excuse.cry) and picture.count("(_)(_)") == 6
-      expect Rider.all.all(rider => picture.contains(rider.title))
+      expect Rider.all.all(rider => picture.contains(own_name(rider)))
     }
   }
 }

@@ -1,10 +1,11 @@
+import ./names { own_name }
 import ./stage { Stage }
 
 // Checks that the cheat is in the wind, and that all six can be seen whole.
 pub fn expect_comeuppance(panel: Panel, cheat: Rider) {
   expect panel.scene.is_exposed(panel.scene.figure(cheat))
   picture = panel.scene.draw(Names()).print(:plain)
-  expect picture.count("(_)(_)") == 6 and Rider.all.all(rider => picture.contains(rider.title))
+  expect picture.count("(_)(_)") == 6 and Rider.all.all(rider => picture.contains(own_name(rider)))
 }
 
 test "the cheat takes the wind for the whole last kilometer, and is the last over the line" {

@@ -59,7 +59,7 @@ pub Unusable is Shown {
       :not_letters(name) => "{name} has something other than the letters A to Z"
       :wrong_length(name) => "{name} isn't two to eight letters long"
       :repeated(name) => "{name} is in the list twice"
-      :still_in_use(rider) => "{rider.title} is still the name of the rider in {rider.color}"
+      :still_in_use(rider) => "{Names().of(rider)} is still the name of the rider in {rider.color}"
       :color_of(rider) => "{rider.color} is the color of another rider's jersey"
       :again_in_tour => "Again can't ride a tour, where that word asks for a second look"
     }

@@ -1,3 +1,13 @@
+// The tests spell the riders' own names for themselves, to check what Names prints.
+pub table own_name(rider: Rider) -> Str {
+  :ada => "Ada"
+  :bas => "Bas"
+  :cor => "Cor"
+  :dot => "Dot"
+  :eli => "Eli"
+  :fay => "Fay"
+}
+
 // Other modules' tests use these lists too. Every name in the second has eight letters.
 pub const six_names = "Hanna,Jo,Kim,Luis,Marta,Noor"
 pub const longest_names = "Annelies,Bernhard,Clarisse,Dominika,Emmanuel,Florence"

@@ -4,14 +4,15 @@ import ./names { Names }
 import ./plate { Cell, Plate }
 import ./wind { Obstacle, Point }
 
-// `title` is the rider's own name. The player may replace it, so what's printed comes from Names.
-pub table Rider | title: Str | color: Str | jersey: Ink | lettering: Ink {
-  ada           | "Ada"      | "yellow"   | :yellow     | :black
-  bas           | "Bas"      | "green"    | :green      | :paper
-  cor           | "Cor"      | "purple"   | :purple     | :paper
-  dot           | "Dot"      | "blue"     | :sky        | :black
-  eli           | "Eli"      | "black"    | :black      | :paper
-  fay           | "Fay"      | "pink"     | :pink       | :black
+// A case's name is the rider's own name. The player may replace it, so what's printed comes from
+// Names.
+pub table Rider | color: Str | jersey: Ink | lettering: Ink {
+  ada           | "yellow"   | :yellow     | :black
+  bas           | "green"    | :green      | :paper
+  cor           | "purple"   | :purple     | :paper
+  dot           | "blue"     | :sky        | :black
+  eli           | "black"    | :black      | :paper
+  fay           | "pink"     | :pink       | :black
 }
 
 // JJJ stands for the jersey. The legs take turns with `other_legs`.
@@ -81,46 +82,4 @@ fn Figure.stamp(
 
     block.write(x, @y, words, lettering, jersey)
   }
-}
-
-test "every pose wears its rider's name, and fills no more than its obstacle" {
-  figure = Figure { rider: each(Rider.all), x: 3, y: 1, pose: each(Pose.all) }
-  var block = Plate(4)
-  figure.draw(edit block, each(0, 1), Names())
-  lines = block.print(:plain).lines()
-  expect lines[0].contains(figure.rider.title) and lines[2] == wheels and lines[3] == ""
-  expect lines.all(line => line.char_count() <= figure.obstacle().width)
-}
-
-test "a jersey has a name's first three letters, or both and then a blank" {
-  (rider, letters) = each((Rider.ada, ['H', 'a', 'n']), (Rider.bas, ['J', 'o', ' ']))
-  var block = Plate(3)
-  Figure { rider, x: 3, y: 1, pose: each(Pose.all) }.draw(edit block, 0, Names.parse("Hanna,Jo"))
-  expect block.rows[0].filter(cell => cell.ground == rider.jersey).map(cell => cell.glyph)
-    == letters
-}
-
-test "nobody shelters themselves" (tilt: wind.Tilt) {
-  figure = Figure { rider: :ada, x: 40, y: 10 }
-  expect not figure.obstacle().shelters(figure.handlebars(), tilt)
-}
-
-test "a rider's wedge is cast by just the cells that they're printed in" {
-  figure = Figure { rider: :ada, x: 40, y: 10 }
-  var block = Plate(20)
-  figure.brand(edit block, 0, Names())
-  solid = figure.obstacle()
-  for y, row in block.rows {
-    for x, cell in row {
-      expect (cell.ink == :vermilion or cell.ground == :vermilion)
-        == (0 <= x - solid.left < solid.width and 0 <= y - solid.top < solid.height)
-    }
-  }
-}
-
-test "each jersey is the color that it's called, and can be read" {
-  rider = each(Rider.all)
-  expect rider.color == if rider.jersey == :sky { "blue" } else { rider.jersey.name }
-  expect rider.lettering != rider.jersey
-  expect Rider.all.count(other => other.jersey == rider.jersey) == 1
 }

@@ -1,3 +1,4 @@
+import ./names { own_name }
 import ./ride { Ride }
 import ./rota
 import ./stage { Stage }
@@ -137,7 +138,7 @@ test "in any frame, a rider sweats just when they're in the wind and have no mis
   scene = any_scene(seed, stage, at)
   picture = scene.draw(Names()).print(:plain)
   for figure in scene.figures {
-    expect picture.contains("°'{figure.rider.title}")
+    expect picture.contains("°'{own_name(figure.rider)}")
       == (scene.is_exposed(figure) and figure.cry is none)
   }
 }

@@ -1,4 +1,4 @@
-import ./names { list_of_size, longest_names }
+import ./names { list_of_size, longest_names, own_name }
 
 test "the title and each frame are 23 rows, and have no vermilion before the accusation" {
   ride = Ride(u32(each(0..4)))
@@ -43,7 +43,7 @@ test "without color, the replay fills in the cheat's wheels" {
 test "the tally has the cheat last, with no time at the front" (seed: u32) {
   outing = Ride(seed)
   bars = tally(outing, Names()).block.print(:plain).lines()[2..8]
-  expect bars[5].starts_with(" {outing.cheat.title}") and not bars[5].contains("▇")
+  expect bars[5].starts_with(" {own_name(outing.cheat)}") and not bars[5].contains("▇")
   for bar in bars {
     expect bar.words().last()?.to_int() == bar.count("▇") + bar.count("░")
   }
@@ -60,7 +60,7 @@ test "a wronged rider is credited with just the turns that they were seen to tak
     turns = Set.of(in_wind.map(frame => frame.spell)).size
     expect verdict(outing, :wronged(rider), Names()).block
       .print(:plain)
-      .contains("Wrong. {rider.title} took {turns} turns in the wind")
+      .contains("Wrong. {own_name(rider)} took {turns} turns in the wind")
   }
 }
 
@@ -82,7 +82,7 @@ test "the question shows each rider in their jersey, above a color that accuses 
   rider = each(Rider.all)
   block = question(Names()).block
   lines = block.print(:plain).lines()
-  x = lines[2].cut_text(rider.title).0.char_count()
+  x = lines[2].cut_text(own_name(rider)).0.char_count()
   expect block.rows[2][x].ground == rider.jersey
   expect accusation.read(lines[5][x - 3..min(x + 6, lines[5].size)], Names()) == :accuses(rider)
 }

@@ -2,6 +2,7 @@
 import extra/tui
 import server/scenarios { HostProcess }
 import ./excuses { Excuse }
+import ./names { own_name }
 import ./riders { Rider }
 
 // Marks and pages are read from output in true color.
@@ -66,7 +67,7 @@ pub fn Page.sightings(self) -> List<Sighting> {
       wheels = picture[top + 2][left..left + 6]
       if wheels[0].glyph != '(' or text(wheels) != "(_)(_)" { continue }
       back = text(picture[top][left..left + 6])
-      rider = Rider.all.first_where(rider => back.contains(rider.title))
+      rider = Rider.all.first_where(rider => back.contains(own_name(rider)))
         else panic("a jersey can't be read")
       cry = cry_beside(picture[top + 1], left)
       seen.push(Sighting { rider, left, top, is_sweating: back.starts_with("°'"), cry })

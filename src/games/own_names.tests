@@ -1,7 +1,7 @@
 // Rides and tours with --names.
 import server/scenarios { run_command }
 import ../main { with_game }
-import ../names { six_names }
+import ../names { own_name, six_names }
 import ../riders { Rider }
 import ../spectator
 import ./player { choice, each_ride, offer, printed, toured }
@@ -11,7 +11,7 @@ test "with new names, the pictures differ only in the jerseys" with scenarios {
   with_game(() => {
     var expected = spectator.pictures(printed(7))
     for at, letters in ["Han", "Jo ", "Kim", "Lui", "Mar", "Noo"] {
-      expected = expected.replace(Rider.all[at].title, letters)
+      expected = expected.replace(own_name(Rider.all[at]), letters)
     }
 
     expect spectator.pictures(run_command("--ride 7 --color always --names {six_names}").stdout)
@@ -24,7 +24,7 @@ test "the verdict, the replay and the tally have the new names" with scenarios {
     output = run_command("--ride 7 --names {six_names}", input: "marta\n").stdout
     expect output.contains("\n Quite right. Marta is shocked, and not at all out of breath.\n")
     expect output.contains("\n Dodge 1: Marta loses a cap, at the third attempt.\n")
-    expect Rider.all.all(rider => not output.contains(rider.title))
+    expect Rider.all.all(rider => not output.contains(own_name(rider)))
 
     [tally] = spectator.tallies(output) else panic("there's one")
     expect tally.bars.all(bar => bar.replace("░", "▇").find_bytes("▇") == 8)
@@ -54,7 +54,7 @@ test "a tour has the new names from its first title to its standings" with scena
     expect output.ends_with(
       " To set this tour for a friend, use\n --tour --ride 7 --names {six_names}\n"
     )
-    expect Rider.all.all(rider => not output.contains(rider.title))
+    expect Rider.all.all(rider => not output.contains(own_name(rider)))
   })
 }
 
@@ -80,7 +80,7 @@ test "Next, Stop and Replay are riders at the question, and commands at the choi
     output = toured(["next", "replay", "next", "stop", "stop"], "--names Next,Stop,Replay")
     expect output.contains("accused Next, ") and output.contains("accused Stop, ")
     expect output.count(" The replay ") == 120 and output.contains("Stage 3: not ridden")
-    expect Rider.all[..3].all(rider => not output.contains(rider.title))
+    expect Rider.all[..3].all(rider => not output.contains(own_name(rider)))
   })
 }
 

@@ -1,5 +1,6 @@
 // What the tests in this folder share. They all run the real main on a simulated machine.
 import server/scenarios { run_command }
+import ../names { own_name }
 import ../ride { Ride }
 import ../stage { Stage }
 
@@ -23,4 +24,4 @@ pub fn toured(lines: [Text], options: Str = "") -> Text {
 }
 
 // The name of the rider who cheats in this stage of tour 7.
-pub fn cheat_of(stage: Stage) -> Text { Ride.for_stage(7, stage).cheat.title }
+pub fn cheat_of(stage: Stage) -> Text { own_name(Ride.for_stage(7, stage).cheat) }

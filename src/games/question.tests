@@ -2,6 +2,7 @@
 import tasks
 import server/scenarios { run_command, start_command }
 import ../main { with_game }
+import ../names { own_name }
 import ../ride { Ride }
 import ../riders { Rider }
 import ../spectator
@@ -11,10 +12,10 @@ test "only the cheat's name is right" with scenarios {
   cheat = Ride(7).cheat
   accused = each(Rider.all)
   with_game(() => {
-    played = run_command("--ride 7", input: "{accused.title}\n")
-    expect played.exit_code == 0 and played.stdout.contains("It was {cheat.title}.")
+    played = run_command("--ride 7", input: "{own_name(accused)}\n")
+    expect played.exit_code == 0 and played.stdout.contains("It was {own_name(cheat)}.")
     expect played.stdout.contains("Quite right.") == (accused == cheat)
-    expect played.stdout.contains("Wrong. {accused.title} took") == (accused != cheat)
+    expect played.stdout.contains("Wrong. {own_name(accused)} took") == (accused != cheat)
   })
 }
 

@@ -2,7 +2,7 @@
 import tasks
 import server/scenarios { HostProcess, run_command, start_command }
 import ../main { with_game }
-import ../names { longest_names }
+import ../names { longest_names, own_name }
 import ../riders { Rider }
 import ../spectator
 import ../stage { Stage }
@@ -57,7 +57,7 @@ test "a terminal of 80 by 24 shows the title and a frame with their headings" wi
     rows = spectator.screen(game)
     expect rows[0].starts_with(" The ride ") and rows[0].ends_with(" frame 40 of 120")
     picture = rows[1..21].join("\n")
-    expect Rider.all.all(rider => picture.contains(rider.title))
+    expect Rider.all.all(rider => picture.contains(own_name(rider)))
     expect picture.count(" _") == 6 and picture.count("(_)(_)") == 6
     expect rows[21] == " Dot moves up and sets the pace."
     expect rows[22] == " Eli has lost a cap to the wind."

@@ -2,7 +2,7 @@
 import tasks
 import server/scenarios { run_command, start_command }
 import ../main { with_game }
-import ../names { Names }
+import ../names { Names, own_name }
 import ../ride { Ride }
 import ../show
 import ../spectator
@@ -132,7 +132,8 @@ test "a player who only watches the front catches the cheat of every stage" with
     output = toured(["ada", "next", "ada", "next"], "--color always")
     pages = spectator.pages(output, "The ride")
     for at, viewing in [pages[..120], pages[120..248], pages[248..]] {
-      expect spectator.suspects(viewing).map(rider => "{rider.title}") == [cheat_of(Stage.all[at])]
+      expect spectator.suspects(viewing).map(rider => "{own_name(rider)}")
+        == [cheat_of(Stage.all[at])]
     }
   })
 }

@@ -3,6 +3,7 @@ import tasks
 import server/scenarios { start_command }
 import ../excuses { Excuse }
 import ../main { with_game }
+import ../names { own_name }
 import ../riders { Rider }
 import ../spectator { Tally }
 import ./player { each_ride, printed, second_asking }
@@ -19,7 +20,7 @@ test "a player who only watches the front catches the cheat" with scenarios {
       if rider != suspect { expect workers.count(worker => worker == rider) >= 14 }
     }
 
-    expect printed(seed, suspect.color).contains("Quite right. {suspect.title} ")
+    expect printed(seed, suspect.color).contains("Quite right. {own_name(suspect)} ")
   })
 }
 
@@ -42,10 +43,10 @@ test "the first viewing's words say who leads and what has gone wrong, and no mo
     for page in spectator.pages(printed(seed), "The ride") {
       (front, trouble) = page.words()
       [leader] =
-        Rider.all.filter(rider => front.contains(rider.title)) else panic("one rider leads")
+        Rider.all.filter(rider => front.contains(own_name(rider))) else panic("one rider leads")
       expect page.sightings().all(other => other.left <= page.sighting(leader).left)
       expect trouble == match page.mishap() {
-        some((rider, excuse)) => "{rider.title} {excuse.report}"
+        some((rider, excuse)) => "{own_name(rider)} {excuse.report}"
         none => ""
       }
     }
@@ -104,13 +105,15 @@ test "the replay prints each dodge's caption under it, and clears the honest" wi
     for at, page in spectator.pages(output, "The replay") {
       (front, trouble) = page.words()
       (first_front, _) = first[at].words()
-      is_leading = first_front.contains(cheat.title)
+      is_leading = first_front.contains(own_name(cheat))
       is_malingering = page.sighting(cheat).cry is not none
       expect page.captions().map(row => row.any(mark => mark.is_vermilion()))
         == [is_leading, is_malingering]
 
       if is_leading {
-        expect front.ends_with(": {cheat.title} leads heroically for the exact length of a barn.")
+        expect front.ends_with(
+          ": {own_name(cheat)} leads heroically for the exact length of a barn."
+        )
         _ = dodges.push_unique(front)
       } else {
         expect front == first_front or front.starts_with("{first_front[..3]} gets a barn by luck")
@@ -118,10 +121,10 @@ test "the replay prints each dodge's caption under it, and clears the honest" wi
 
       match page.mishap() {
         some((rider, excuse)) if rider == cheat => {
-          expect trouble.ends_with(": {cheat.title} {excuses.as_dodge(excuse)}")
+          expect trouble.ends_with(": {own_name(cheat)} {excuses.as_dodge(excuse)}")
           _ = dodges.push_unique(trouble)
         }
-        some((rider, excuse)) => expect trouble == "{rider.title} {excuses.as_truth(excuse)}"
+        some((rider, excuse)) => expect trouble == "{own_name(rider)} {excuses.as_truth(excuse)}"
         none => expect trouble == ""
       }
     }
@@ -138,10 +141,11 @@ test "the tally adds up the sweat that was seen" with scenarios {
     sightings = viewing.flat_map(page => page.sightings())
     [Tally { bars }] = spectator.tallies(output) else panic("there's one")
     for rider in Rider.all {
-      bar = bars.first_where(bar => bar.starts_with(" {rider.title}")) else panic("each has a bar")
+      bar = bars.first_where(bar => bar.starts_with(" {own_name(rider)}"))
+        else panic("each has a bar")
       sweating = sightings.count(seen => seen.rider == rider and seen.is_sweating)
       expect bar.count("▇") == viewing.count(page => {
-        page.words().0.contains(rider.title) and page.sighting(rider).is_sweating
+        page.words().0.contains(own_name(rider)) and page.sighting(rider).is_sweating
       })
 
       // A rider who is having a mishap doesn't sweat, so the page can't say about those frames.
@@ -177,7 +181,7 @@ test "the revenge is taken on the cheat, and the last line has the ride's number
         expect branded.map(seen => seen.rider) == [cheat]
         (above, below) = page.words()
         expect above != "" and below != "" and above != below
-        expect Rider.all.filter(rider => "{above} {below}".contains(rider.title)) == [cheat]
+        expect Rider.all.filter(rider => "{above} {below}".contains(own_name(rider))) == [cheat]
       }
     }
 
