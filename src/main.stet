@@ -7,7 +7,7 @@ import terminal
 import ./accusation
 import ./captions
 import ./finish
-import ./names { Names, Unusable }
+import ./names { Names }
 import ./plate
 import ./revenge
 import ./ride { Ride }
@@ -44,12 +44,7 @@ Options is cli.Cli { names as "--names LIST", color as "--color" }
 
 fn read_names(options: Options) -> Names {
   list = options.names else return Names()
-  names = Names.parse(list)
-
-  // That word would accuse a rider instead of getting a second look. The tour's other words are
-  // never read at the question.
-  if options.tour and accusation.read("again", names) != :again { fail Unusable.again_in_tour }
-  names
+  Names.parse(list, is_tour: options.tour)
 }
 
 fn color_support(choice: ColorChoice) -> ColorSupport {

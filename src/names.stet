@@ -67,7 +67,7 @@ pub Unusable is Shown {
 }
 
 // Reads a list such as "Hanna,jo,KIM".
-pub fn Names.parse(list: Str) -> Names {
+pub fn Names.parse(list: Str, is_tour: Bool = false) -> Names {
   if list.is_empty() { fail Unusable.no_names }
   given = list.split(',').list().map(typed => as_word(typed))
   if given.size > Rider.all.size { fail Unusable.too_many }
@@ -77,6 +77,9 @@ pub fn Names.parse(list: Str) -> Names {
     }
   }
 
+  // That word would accuse a rider instead of getting a second look. The tour's other words are
+  // never read at the question.
+  if is_tour and given.has("again") { fail Unusable.again_in_tour }
   Names { given }
 }
 

@@ -52,6 +52,12 @@ test "no name may be another rider's name or color" {
   expect called("Jo,YELLOW") fails :color_of(:ada)
 }
 
+test "only a tour refuses Again, and it takes the words that are typed after a verdict" {
+  expect called("Jo,aGAIN") == "Jo Again Cor Dot Eli Fay"
+  expect Names.parse("Jo,aGAIN", is_tour: true) fails :again_in_tour
+  expect Names.parse("Next,Stop,Replay", is_tour: true) succeeds
+}
+
 test "a name may be the rider's own name or color, a replaced one, or much like another" {
   expect called("Ada,Green") == "Ada Green Cor Dot Eli Fay"
   expect called("Fay,Eli,Dot,Cor,Bas,Ada") == "Fay Eli Dot Cor Bas Ada"
