@@ -13,6 +13,23 @@ cheat=$(sed -n 's/^ It was \([A-Za-z]*\)\..*/\1/p' plain)
 echo "$cheat" | "$PROGRAM" --ride 4294967295 --color always > color
 grep -q "Quite right. $cheat" color
 
+# README.md's example prints what it shows.
+echo Eli | "$PROGRAM" --ride 7 | grep -A 11 'One kilometer' > example
+diff - example <<'END'
+ One kilometer to go
+
+        Ada●        Bas●        Cor●        Dot●        Eli●        Fay●
+        _\<,        _\<,        _\<,        _\<,        _\<,        _\<,
+       (_)(_)      (_)(_)      (_)(_)      (_)(_)      (_)(_)      (_)(_)
+       yellow      green       purple       blue       black        pink
+
+ Who skipped their turn? Type a name or a color.
+ The verdict
+
+ Quite right. Eli is shocked, and not at all out of breath.
+ It was Eli. Here is the same ride again, with Eli in vermilion.
+END
+
 # It prints whole lines. The only escapes set colors, and a pipe gets none unless it asks.
 test "$(grep -c "$escape" plain)" = 0
 test "$(sed "s/$escape\[[0-9;]*m//g" color | grep -c "$escape")" = 0
