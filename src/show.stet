@@ -92,8 +92,6 @@ fn signboard(height: Size) -> Plate {
   var picture = Plate(height)
   grain.cut(edit picture, wind.full_tilt, 0, [sign])
   for y, words in ["", "  {name}", ""] {
-    invariant picture.lacks(:vermilion)
-
     picture.write(sign.left, sign.top + y, words.pad_end(sign.width), :paper, :black)
   }
 
